@@ -1,0 +1,50 @@
+import colors
+
+expect white.color() == colors.rgb(255, 255, 255)
+expect darkness.color() == colors.rgb(0, 0, 0)
+expect white.through(Haze {}) == white
+
+// Half of the light is 188 on a screen, and not 128.
+expect Light { bands: [full / 2; 7] }.color() == colors.rgb(188, 188, 188)
+
+test "a unit of air leaves 1/e of the blue" {
+  expect white.through(Haze { air: 1.0 }).strength(:blue) == 3_678_794
+}
+
+test "air takes more from each band than from the next redder one" {
+  left = white.through(Haze { air: 2.0 })
+  for i in 1..7 { expect left.bands[i - 1] < left.bands[i] }
+}
+
+test "a long path through air leaves orange, and a longer one leaves red" {
+  orange = white.through(Haze { air: 4.0 }).color()
+  expect orange.red() > 220 and 130 < orange.green() < 160 and orange.blue() < 50
+  red = white.through(Haze { air: 14.0 }).color()
+  expect red.red() > 190 and red.green() < 70 and red.blue() < 10
+}
+
+test "dust dims the light and hardly tints it" {
+  gray = white.through(Haze { dust: 1.0 }).color()
+  expect 155 < gray.blue() <= gray.green() <= gray.red() < 170
+}
+
+test "ozone leaves pink, and water leaves sea green" {
+  pink = white.through(Haze { air: 0.5, ozone: 1.0 }).color()
+  expect pink.green() < pink.blue() < pink.red()
+  green = white.through(Haze { air: 0.5, water: 1.0 }).color()
+  expect green.green() > green.red() and green.green() > green.blue()
+}
+
+test "even a nonsensical haze strengthens nothing" {
+  amount = each(-5.0, F64.nan(), F64.infinity(), -F64.infinity())
+  dim = white.through(Haze { dust: 1.0 })
+  left = dim.through(Haze { air: amount })
+  for band in Band.all { expect left.strength(band) <= dim.strength(band) }
+}
+
+test "no channel of the color on the screen ever rises" (light: Light, air: u8, ozone: u8) {
+  before = light.color()
+  after = light.through(Haze { air: F64(air) / 50.0, ozone: F64(ozone) / 50.0 }).color()
+  expect after.red() <= before.red() and after.green() <= before.green()
+  expect after.blue() <= before.blue()
+}
