@@ -1,0 +1,108 @@
+// A pulse's whole journey, which is worked out as it leaves the sun and then played back slowly.
+import ./aim { Aim }
+import ./light { Haze, Light, no_stronger, white }
+import ./vector { Vector }
+import ./world { World, altitude_of, orbit_radius, painter_reach, planet_radius }
+
+pub const step_length = 2.0
+
+// A pulse that's still going after this many steps has spread too thin to be caught.
+const max_steps = 1200
+
+// How sharply a pulse turns toward thicker air.
+const refraction = 0.45
+
+// What a pulse loses when it glances off a lake.
+const splash = Haze { water: 0.7 }
+
+pub type Ending = painter | ground | space | spent
+
+// The pulse at one moment of its flight.
+pub data Pulse { position: Vector, heading: Vector, light: Light }
+
+// Other files can read a flight but can't make or change one, so every flight keeps these rules.
+pub type Flight { pub readonly path: List<Pulse>, pub readonly ending: Ending }
+  claim @path.size > 0 and @path[0].light == white
+  // No band of color ever grows stronger along the path.
+  claim never_strengthens(@path)
+
+spec fn never_strengthens(path: [Pulse]) -> Bool {
+  every later in 0..path.size {
+    every earlier in 0..later { no_stronger(path[later].light, path[earlier].light) }
+  }
+}
+
+pub fn Flight.end(self) -> Pulse { @path[@path.size - 1] }
+
+// The light that the painter receives, or none for a miss.
+pub fn Flight.arrival(self) -> Light? {
+  claim (result is none) == (@ending != :painter)
+  claim if result is some(light) { light == @path[@path.size - 1].light }
+
+  if @ending == :painter { @end().light } else { none }
+}
+
+pub fn fly(world: World, aim: Aim) -> Flight { follow(world, aim.origin(), aim.heading()) }
+
+fn follow(world: World, origin: Vector, heading: Vector) -> Flight {
+  claim terminates
+
+  // It's a hit exactly when the path ends within her reach, and it never passes her by.
+  claim (result.ending == :painter) == is_caught(world, result.end().position)
+  claim every i in 0..result.path.size - 1 { not is_caught(world, result.path[i].position) }
+
+  var path: List<Pulse> = [Pulse { position: origin, heading, light: white }]
+  for step in 0..max_steps {
+    invariant path.size == step + 1
+    invariant every i in 0..step { not is_caught(world, path[i].position) }
+
+    if ending_at(world, path[step].position) is some(ending) { return Flight { path, ending } }
+    path.push(path[step].advanced(world))
+  }
+
+  Flight { path, ending: ending_at(world, path[max_steps].position) else :spent }
+}
+
+fn is_caught(world: World, position: Vector) -> Bool {
+  position.distance_to(world.painter()) <= painter_reach
+}
+
+fn ending_at(world: World, position: Vector) -> Ending? {
+  if is_caught(world, position) { return :painter }
+  if world.is_underground(position) { return :ground }
+  if position.length() > orbit_radius + 40.0 { return :space }
+  none
+}
+
+fn Pulse.advanced(self, world: World) -> Pulse {
+  claim no_stronger(result.light, @light)
+
+  // Sampling the air halfway along the step keeps a long curve from drifting.
+  halfway = @position + @heading * (step_length / 2.0)
+  heading = bent(@heading, world.thickening(halfway))
+  position = halfway + heading * (step_length / 2.0)
+  light = @light.through(world.haze_at(halfway) * step_length)
+  next = Pulse { position, heading, light }
+  if world.is_underground(position) and world.is_lake(position.bearing()) {
+    next.bounced()
+  } else {
+    next
+  }
+}
+
+// Only the part of the thickening that lies across the path can turn it.
+fn bent(heading: Vector, thickening: Vector) -> Vector {
+  pull = thickening * (refraction * step_length)
+  midway = (heading + pull / 2.0).unit()
+  (heading + pull - midway * pull.along(midway)).unit()
+}
+
+// The pulse has dipped just under a lake's surface, so it becomes its own mirror image.
+fn Pulse.bounced(self) -> Pulse {
+  up = @position.unit()
+  Pulse {
+    position: up * (planet_radius - altitude_of(@position)),
+    heading: @heading.reflected(up),
+    light: @light.through(splash),
+  }
+}
