@@ -13,7 +13,7 @@ const max_steps = 1200
 const refraction = 0.45
 
 // What a pulse loses when it glances off a lake.
-const splash = Haze { water: 0.7 }
+const splash = Haze { water: 1.1 }
 
 pub type Ending = painter | ground | space | spent
 

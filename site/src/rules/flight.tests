@@ -60,7 +60,7 @@ test "a lake sends a pulse back at the angle that it came in, a little greener" 
   // The way out mirrors the way in, so it crosses the orbit twice as far round.
   exit = bounced.path.last_where(pulse => pulse.position.length() < 440.0) else panic("no exit")
   expect exit.position.bearing().is_near(2.0 * landing.position.bearing(), 1.5)
-  expect share(exit.light, :red).is_near(share(landing.light, :red).powi(2) * (-0.7).exp(), 0.01)
+  expect share(exit.light, :red).is_near(share(landing.light, :red).powi(2) * (-1.1).exp(), 0.01)
 }
 
 test "dust dims a pulse and doesn't turn it" {

@@ -1,0 +1,31 @@
+import ./aim { Aim }
+import ./flight { fly }
+import ./judge { judge, stars_for }
+
+fn score(round: Round, aim: Aim) -> Int {
+  judge(fly(round.world, aim).arrival(), round.target()).score
+}
+
+test "every color can be matched exactly" {
+  round = Round.all[each(0..8)]
+  expect score(round, solution(round)) == 100
+}
+
+test "a slightly unsteady hand still earns a star" {
+  round = Round.all[each(0..8)]
+  expect stars_for(score(round, solution(round).nudged(sun: each(-1, 1), tilt: each(-2, 2)))) >= 1
+}
+
+test "no round is won by its opening aim, or by a miss" {
+  round = Round.all[each(0..8)]
+  expect stars_for(score(round, opening_aim(round))) == 0
+  expect judge(none, round.target()).score == 0
+}
+
+test "any aim in any round ends properly" (round: Round, aim: Aim) {
+  flight = fly(round.world, aim)
+  expect flight.path.all(pulse => pulse.position.length().is_finite())
+  expect flight.path[..flight.path.size - 1].all(
+    pulse => not round.world.is_underground(pulse.position)
+  )
+}
