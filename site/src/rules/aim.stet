@@ -1,4 +1,5 @@
 // The player's two choices: where the sun stands, and which way the pulse leaves it.
+import json { Json }
 import ./vector { Vector, polar, turn_between }
 import ./world { orbit_radius }
 
@@ -12,6 +13,7 @@ pub type Tilt = Int where -max_tilt <= it <= max_tilt
 
 // The tilt is measured from the planet, so moving the sun swings the whole path round with it.
 pub data Aim { sun: SunBearing, tilt: Tilt }
+pub Aim is Json
 
 pub fn Aim.origin(self) -> Vector { polar(F64(@sun), orbit_radius) }
 pub fn Aim.heading(self) -> Vector { polar(F64(@sun) + 180.0 - F64(@tilt) / 10.0, 1.0) }

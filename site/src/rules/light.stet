@@ -1,5 +1,6 @@
 // Light as seven bands of color, and what it loses to the things that it passes through.
 import colors { Color }
+import json { Json }
 
 // A band's strength is a whole number, so that no rounding can ever nudge it upward.
 pub const full = 10_000_000
@@ -29,6 +30,7 @@ fn Haze.share_passed(self, band: Band) -> Strength {
 }
 
 pub data Light { bands: [Strength; 7] }
+pub Light is Json
 
 pub const white = Light { bands: [full; 7] }
 pub const darkness = Light { bands: [0; 7] }

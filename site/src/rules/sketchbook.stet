@@ -1,0 +1,54 @@
+// The record of every attempt. It keeps the light that arrived and never a score, so all swatches
+// are judged afresh by the same measure.
+import json { Json }
+import ./aim { Aim }
+import ./flight { Flight }
+import ./judge { Swatch, black, judge, likeness }
+import ./light { Light }
+import ./rounds { Round }
+
+pub data Attempt { round: Round, aim: Aim, arrival: Light? }
+pub Attempt is Json
+
+pub fn Attempt.swatch(self) -> Swatch { judge(@arrival, @round.target()) }
+
+pub type Sketchbook { pub readonly attempts: List<Attempt> = [] }
+pub Sketchbook is Json
+
+pub fn Sketchbook.new() -> Sketchbook { Sketchbook {} }
+
+pub fn Sketchbook.attempts_at(self, round: Round) -> List<Attempt> {
+  @attempts.filter(attempt => attempt.round == round)
+}
+
+pub fn Sketchbook.swatches(self, round: Round) -> List<Swatch> {
+  claim every swatch in result { swatch.score == likeness(swatch.color, round.target()) }
+  claim every swatch in result {
+    if swatch.is_miss { swatch.color == black }
+  }
+
+  @attempts_at(round).map(attempt => attempt.swatch())
+}
+
+// The swatch that goes into the painting. Of two that tie, it's the earlier.
+pub fn Sketchbook.best(self, round: Round) -> Swatch? {
+  claim (result is none) == @swatches(round).is_empty()
+  claim if result is some(best) {
+    @swatches(round).has(best) and every swatch in @swatches(round) { swatch.score <= best.score }
+  }
+
+  @swatches(round).min_by(swatch => -swatch.score)
+}
+
+pub fn Sketchbook.record(edit self, round: Round, aim: Aim, flight: Flight) {
+  // The round gains exactly one swatch, judged from what arrived, and the others gain none.
+  claim @swatches(round) == old @swatches(round) + [judge(flight.arrival(), round.target())]
+  claim every other: Round { other == round or @swatches(other) == old @swatches(other) }
+
+  @attempts.push(Attempt { round, aim, arrival: flight.arrival() })
+}
+
+// The sketchbook as it was when it held only this many attempts.
+pub fn Sketchbook.as_of(self, count: Size) -> Sketchbook {
+  Sketchbook { attempts: @attempts[..min(count, @attempts.size)] }
+}

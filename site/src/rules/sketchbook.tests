@@ -1,0 +1,38 @@
+import colors
+import json
+import ./aim { Aim }
+import ./flight { fly }
+import ./rounds { Round, solution }
+
+const into_space = Aim { sun: 0, tilt: 600 }
+const from_overhead = Aim { sun: 15, tilt: 0 }
+
+fn Sketchbook.attempt(edit self, round: Round, aim: Aim) {
+  @record(round, aim, fly(round.world, aim))
+}
+
+test "a new sketchbook has no swatches" {
+  expect Sketchbook().swatches(:honey) == [] and Sketchbook().best(:honey) is none
+}
+
+test "swatches stay in order under their own round, and a miss is black" {
+  var book = Sketchbook()
+  book.attempt(:honey, solution(:honey))
+  book.attempt(:rose, solution(:rose))
+  book.attempt(:honey, into_space)
+  book.attempt(:honey, into_space)
+  expect book.swatches(:honey).map(swatch => swatch.score) == [100, 0, 0]
+  expect book.swatches(:honey)[1].color == colors.rgb(0, 0, 0)
+  expect book.swatches(:rose).size == 1
+  expect book.as_of(2).swatches(:honey).size == 1 and book.as_of(9) == book
+}
+
+test "a worse attempt never replaces the best one" {
+  var book = Sketchbook()
+  for aim in [from_overhead, solution(:honey), into_space] { book.attempt(:honey, aim) }
+  expect book.best(:honey) == book.swatches(:honey)[1]
+}
+
+test "a sketchbook reads back as it was saved" (book: Sketchbook) {
+  expect json.try_decode<Sketchbook>(json.encode(book)) == book
+}
