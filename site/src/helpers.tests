@@ -1,0 +1,18 @@
+// Steps and questions that the page's tests share.
+import test_tabs { BrowserTab, TestColor, css, open_tab, wait }
+import ./rules/vector { Vector }
+
+// At this size the sky is 956 pixels square, so a pixel is one unit of the world.
+pub fn open_game() -> BrowserTab {
+  tab = open_tab("/")
+  tab.resize(1356, 956)
+  tab.set_frame_rate(5)
+  wait(400ms)
+  tab
+}
+
+pub fn scenery_at(tab: BrowserTab, point: Vector) -> TestColor {
+  tab.color_at(css("canvas.scenery"), 478.0 + point.x, 478.0 + point.y)
+}
+
+pub fn rgb(r: Int, g: Int, b: Int) -> TestColor { TestColor { r, g, b, a: 255 } }
