@@ -31,7 +31,16 @@ body { margin: 0; background: var(--space) }
 .masthead h1 { margin: 0; font-size: 1.25rem; font-weight: 400; line-height: 1.1; color: #f3ead8 }
 .masthead em { display: block; font-size: 1.75rem; color: #f59a2e }
 
-.stage { grid-area: sky; position: relative }
+.stage {
+  grid-area: sky;
+  position: relative;
+  cursor: crosshair;
+  outline: none;
+  touch-action: none;
+  user-select: none;
+}
+
+.stage.over-sun { cursor: grab }
 .stage canvas { position: absolute; inset: 0; width: 100%; height: 100% }
 
 .studio {
@@ -50,3 +59,15 @@ body { margin: 0; background: var(--space) }
 
 .dab { width: 1.75rem; height: 1.75rem; border-radius: 55% 45% 52% 48% / 48% 56% 44% 52% }
 [aria-current="step"] .dab { box-shadow: 0 0 0 2px var(--paper), 0 0 0 4px var(--ink) }
+
+.controls { display: grid; gap: 0.25rem }
+
+.dial {
+  display: grid;
+  grid-template-columns: 2rem auto minmax(0, 1fr) auto 3.1rem;
+  align-items: center;
+  gap: 0.2rem;
+}
+
+.dial input { width: 100% }
+.reading { text-align: end; font-variant-numeric: tabular-nums; color: var(--faint-ink) }

@@ -1,16 +1,18 @@
 // Aim for That Orange: a game of sending a painter the color that she has mixed.
+import ./controls { Controls, press_key }
 import ./game
 import ./rules/rounds { Round }
 import ./stage { Stage }
 
 view Page() {
-  <main class="game dark">
+  <main class="game dark" on.keydown={press_key(event)}>
     <header class="masthead">
       <h1>"Aim for " <em>"That Orange"</em></h1>
     </header>
     <Stage/>
     <div class="studio light">
       <RoundPicker/>
+      <Controls/>
     </div>
   </main>
 }

@@ -16,3 +16,19 @@ pub fn scenery_at(tab: BrowserTab, point: Vector) -> TestColor {
 }
 
 pub fn rgb(r: Int, g: Int, b: Int) -> TestColor { TestColor { r, g, b, a: 255 } }
+
+pub fn beam_at(tab: BrowserTab, point: Vector) -> TestColor {
+  tab.color_at(css("canvas.beam"), 478.0 + point.x, 478.0 + point.y)
+}
+
+pub fn point_at(tab: BrowserTab, point: Vector) {
+  tab.point_at("The sky", 478.0 + point.x, 478.0 + point.y)
+}
+
+// The sun's bearing and the tilt, as they're shown.
+pub fn readings(tab: BrowserTab) -> List<Text> { tab.texts(css(".reading")) }
+
+pub fn aim_with_sliders(tab: BrowserTab, sun: Int, tilt: Int) {
+  tab.type("Sun", "{sun}")
+  tab.type("Tilt", "{tilt}")
+}

@@ -1,36 +1,108 @@
-// The canvas on which the world is drawn.
+// The canvases on which the world is drawn, and the gestures that aim in it.
 import browser
 import ./game
 import ./paint/camera { Camera }
+import ./paint/guides
 import ./paint/pen { fresh_pen }
 import ./paint/scenery { draw_scenery }
+import ./rules/aim { Aim }
+
+// A press this many pixels from the sun's center still picks it up.
+const sun_grip = 40.0
+
+type Handle = sun | aim
+
+// `before` is put back if the browser takes the gesture over.
+data Drag { pointer: Int, handle: Handle, before: Aim }
+
+var camera = Camera { width: 1.0, height: 1.0 }
+var drag: Drag? = none
+var is_over_sun = false
+
+fn watch_size(element: HTMLElement) {
+  ResizeObserver(_ => {
+    box = element.get_bounding_client_rect()
+    pixel_ratio = min(window.device_pixel_ratio, 2.0)
+    @camera = Camera { width: box.width, height: box.height, pixel_ratio }
+  }).observe(element)
+}
+
+fn is_on_sun(event: PointerEvent) -> Bool {
+  @camera.to_world(event.x, event.y).distance_to(game.aim.origin()) * @camera.scale() <= sun_grip
+}
+
+fn press(event: PointerEvent) {
+  is_second_finger = @drag is some(held) and held.pointer != event.id
+  if event.button != 0 or is_second_finger { return }
+  handle: Handle = if is_on_sun(event) { :sun } else { :aim }
+  @drag = Drag { pointer: event.id, handle, before: game.aim }
+  if handle == :aim { move(event) }
+}
+
+fn move(event: PointerEvent) {
+  point = @camera.to_world(event.x, event.y)
+  match held_by(event)?.handle {
+    some(:sun) => game.set_aim(game.aim.with_sun_near(point))
+    some(:aim) => game.set_aim(game.aim.pointed_at(point))
+    none => @is_over_sun = is_on_sun(event)
+  }
+}
+
+fn release(event: PointerEvent) {
+  if held_by(event) is not none { @drag = none }
+}
+
+fn cancel(event: PointerEvent) {
+  if held_by(event) is some(held) { game.set_aim(held.before) }
+  release(event)
+}
+
+// A second finger holds nothing, so it can't disturb the first.
+fn held_by(event: PointerEvent) -> Drag? {
+  if @drag?.pointer == event.id { @drag } else { none }
+}
 
 pub view Stage() {
-  var camera = Camera { width: 1.0, height: 1.0 }
-  var scenery: HTMLCanvasElement? = none
+  <div
+    class="stage"
+    class.over-sun={@is_over_sun}
+    role="img"
+    aria-label="The sky"
+    tabindex="-1"
+    on.mount={watch_size(element)}
+    on.pointerdown={press(event)}
+    on.pointermove={move(event)}
+    on.pointerup={release(event)}
+    on.pointercancel={cancel(event)}
+  >
+    <Scenery/>
+    <Light/>
+  </div>
+}
 
-  fn measure(element: HTMLElement) {
-    box = element.get_bounding_client_rect()
-    @camera = Camera {
-      width: box.width,
-      height: box.height,
-      pixel_ratio: min(window.device_pixel_ratio, 2.0),
-    }
-  }
+view Scenery() {
+  var canvas: HTMLCanvasElement? = none
 
-  task paint_scenery {
-    restart on @scenery, @camera, game.round, game.aim.sun
+  task repaint {
+    restart on @canvas, @camera, game.round, game.aim.sun
 
-    pen = fresh_pen(@scenery else return, @camera) else return
+    pen = fresh_pen(@canvas else return, @camera) else return
     draw_scenery(pen, @camera, game.round, F64(game.aim.sun))
   }
 
-  <div
-    class="stage"
-    role="img"
-    aria-label="The sky"
-    on.mount={ResizeObserver(_ => measure(element)).observe(element)}
-  >
-    <canvas class="scenery" on.mount={@scenery = element}></canvas>
-  </div>
+  <canvas class="scenery" on.mount={@canvas = element}></canvas>
+}
+
+// What moves has a canvas of its own, so that the scenery needn't be drawn for each frame.
+view Light() {
+  var canvas: HTMLCanvasElement? = none
+
+  task repaint {
+    restart on @canvas, @camera, game.round, game.aim
+
+    pen = fresh_pen(@canvas else return, @camera) else return
+    guides.draw_guide(pen, game.prospect)
+  }
+
+  <canvas class="beam" on.mount={@canvas = element}></canvas>
 }

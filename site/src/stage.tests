@@ -1,5 +1,5 @@
 import test_tabs
-import ./helpers { open_game, rgb, scenery_at }
+import ./helpers { aim_with_sliders, beam_at, open_game, point_at, readings, rgb, scenery_at }
 import ./rules/vector { Vector, polar }
 
 with test_tabs
@@ -17,4 +17,47 @@ test "each round draws its own world, with her color on the easel" {
   tab.click("Round 8: Mulberry")
   expect scenery_at(tab, in_the_lake) == rgb(0x4f, 0xc0, 0xd8)
   expect scenery_at(tab, Vector { x: 14.0, y: -234.0 }) == rgb(0x96, 0x32, 0x4c)
+}
+
+test "dragging the sun moves it round its orbit and keeps the tilt" {
+  tab = open_game()
+  point_at(tab, polar(335.0, 440.0))
+  tab.pointer_down()
+  point_at(tab, polar(90.0, 300.0))
+  tab.pointer_up()
+  point_at(tab, polar(200.0, 300.0))
+  expect readings(tab) == ["90°", "30.0°"]
+  expect scenery_at(tab, polar(90.0, 440.0)) == rgb(255, 255, 255)
+  expect scenery_at(tab, polar(335.0, 440.0)) != rgb(255, 255, 255)
+}
+
+test "pressing the sky aims at that point, and the dots lead toward it" {
+  tab = open_game()
+  aim_with_sliders(tab, -90, 0)
+  first_dot = Vector { x: -440.0 } + polar(45.0, 50.0)
+  expect beam_at(tab, first_dot).a == 0
+  point_at(tab, Vector { x: -140.0, y: -300.0 })
+  tab.pointer_down()
+  tab.pointer_up()
+  expect readings(tab) == ["-90°", "45.0°"]
+  expect beam_at(tab, first_dot) == rgb(255, 255, 255)
+}
+
+test "a second finger is ignored, and a canceled touch puts the aim back" {
+  tab = open_game()
+  aim_with_sliders(tab, -90, 0)
+  tab.finger_down("The sky", 338.0, 178.0)
+  tab.finger_down("The sky", 338.0, 700.0, finger: 2)
+  tab.finger_move("The sky", 338.0, 778.0, finger: 2)
+  expect readings(tab) == ["-90°", "45.0°"]
+  tab.cancel_touch()
+  expect readings(tab) == ["-90°", "0.0°"]
+  tab.finger_down("The sky", 338.0, 778.0)
+  expect readings(tab) == ["-90°", "-45.0°"]
+}
+
+test "the right button doesn't aim" {
+  tab = open_game()
+  tab.right_click("The sky")
+  expect readings(tab) == ["-25°", "30.0°"]
 }

@@ -1,0 +1,85 @@
+// The sliders and keys that aim, for those who can't drag or want to be exact.
+import icons { Icon }
+import widgets/shortcuts { Command }
+import ./game
+import ./rules/aim { Aim, Tilt, max_tilt }
+
+type Order = sun(i16) | tilt(i16)
+
+const commands: List<Command<Order>> = [
+  Command { id: :sun(1), label: "Sun clockwise", keys: "right" },
+  Command { id: :sun(-1), label: "Sun counterclockwise", keys: "left" },
+  Command { id: :tilt(1), label: "Tilt up", keys: "up" },
+  Command { id: :tilt(-1), label: "Tilt down", keys: "down" },
+  Command { id: :sun(10), label: "Sun clockwise, fast", keys: "shift+right" },
+  Command { id: :sun(-10), label: "Sun counterclockwise, fast", keys: "shift+left" },
+  Command { id: :tilt(10), label: "Tilt up, fast", keys: "shift+up" },
+  Command { id: :tilt(-10), label: "Tilt down, fast", keys: "shift+down" },
+]
+
+var listener = shortcuts.Listener()
+
+pub fn press_key(event: KeyEvent) {
+  match @listener.press(event, commands) else return {
+    :sun(degrees) => game.nudge(sun: degrees)
+    :tilt(tenths) => game.nudge(tilt: tenths)
+  }
+}
+
+// The slider puts the top of the orbit in its middle, since that's where the painter stands.
+live sun_degrees = (game.aim.sun + 180) % 360 - 180
+
+pub view Controls() {
+  <section class="controls" aria-label="Aim">
+    <Dial
+      name="Sun"
+      position={@sun_degrees}
+      low={-180}
+      high={179}
+      reading="{@sun_degrees}°"
+      on.nudge={game.nudge(sun: value)}
+      on.slide={game.set_aim(Aim { ..game.aim, sun: value.floor_mod(360) })}
+    />
+    <Dial
+      name="Tilt"
+      position={game.aim.tilt}
+      low={-max_tilt}
+      high={max_tilt}
+      reading="{(F64(game.aim.tilt) / 10.0).to_fixed(1)}°"
+      on.nudge={game.nudge(tilt: value)}
+      on.slide={game.set_aim(Aim { ..game.aim, tilt: Tilt(value) })}
+    />
+  </section>
+}
+
+view Dial(
+  name: Str,
+  position: Int,
+  low: Int,
+  high: Int,
+  reading: Str,
+  on.nudge: i16,
+  on.slide: Int,
+) {
+  <div class="dial">
+    <span>{name}</span>
+    <button class="ghost icon small" aria-label="Decrease {name}" on.click={on.nudge(-1)}>
+      <Icon name={icons.minus}/>
+    </button>
+    <input
+      type="range"
+      aria-label={name}
+      aria-valuetext={reading}
+      min={low}
+      max={high}
+      value={position}
+      on.input={on.slide(value)}
+      // A slider that has the focus keeps the arrow keys for itself.
+      on.keydown={if event.key.starts_with("Arrow") { event.stop_propagation() }}
+    />
+    <button class="ghost icon small" aria-label="Increase {name}" on.click={on.nudge(1)}>
+      <Icon name={icons.plus}/>
+    </button>
+    <span class="reading">{reading}</span>
+  </div>
+}
