@@ -71,3 +71,5 @@ body { margin: 0; background: var(--space) }
 
 .dial input { width: 100% }
 .reading { text-align: end; font-variant-numeric: tabular-nums; color: var(--faint-ink) }
+
+.send { margin-top: 0.35rem; min-height: 2.9rem; font-size: 1.05rem }

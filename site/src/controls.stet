@@ -1,12 +1,14 @@
 // The sliders and keys that aim, for those who can't drag or want to be exact.
+import browser
 import icons { Icon }
 import widgets/shortcuts { Command }
 import ./game
 import ./rules/aim { Aim, Tilt, max_tilt }
 
-type Order = sun(i16) | tilt(i16)
+type Order = send | sun(i16) | tilt(i16)
 
 const commands: List<Command<Order>> = [
+  Command { id: :send, label: "Send a pulse, or hurry it", keys: "space" },
   Command { id: :sun(1), label: "Sun clockwise", keys: "right" },
   Command { id: :sun(-1), label: "Sun counterclockwise", keys: "left" },
   Command { id: :tilt(1), label: "Tilt up", keys: "up" },
@@ -20,7 +22,11 @@ const commands: List<Command<Order>> = [
 var listener = shortcuts.Listener()
 
 pub fn press_key(event: KeyEvent) {
+  // Space has to go on pressing whichever button has the focus.
+  if event.key == " " and document.active_element?.as<HTMLButtonElement>() is not none { return }
+
   match @listener.press(event, commands) else return {
+    :send => if not event.repeat { game.send_or_hurry() }
     :sun(degrees) => game.nudge(sun: degrees)
     :tilt(tenths) => game.nudge(tilt: tenths)
   }
@@ -49,6 +55,13 @@ pub view Controls() {
       on.nudge={game.nudge(tilt: value)}
       on.slide={game.set_aim(Aim { ..game.aim, tilt: Tilt(value) })}
     />
+    <button class="primary send" on.click={game.send_or_hurry()}>
+      if game.is_flying {
+        <Icon name={icons.fast_forward}/>"Hurry it along"
+      } else {
+        <Icon name={icons.sun}/>"Send a pulse"
+      }
+    </button>
   </section>
 }
 

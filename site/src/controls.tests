@@ -1,4 +1,4 @@
-import test_tabs
+import test_tabs { wait }
 import ./helpers { aim_with_sliders, open_game, readings }
 
 with test_tabs
@@ -29,4 +29,19 @@ test "the sun goes on round the orbit, and the tilt stops at its end" {
   tab.click("Decrease Sun")
   tab.click("Increase Tilt")
   expect readings(tab) == ["179°", "-59.9°"]
+}
+
+test "Space sends one pulse, however long it's held" {
+  tab = open_game()
+  tab.key_down("space")
+  expect tab.is_visible("Hurry it along")
+  wait(3s)
+  tab.key_repeat("space")
+  expect tab.is_visible("Send a pulse")
+}
+
+test "a button that has the focus keeps Space for itself" {
+  tab = open_game()
+  tab.press_in("Increase Sun", "space")
+  expect readings(tab) == ["-24°", "30.0°"] and tab.is_visible("Send a pulse")
 }

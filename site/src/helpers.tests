@@ -1,5 +1,5 @@
 // Steps and questions that the page's tests share.
-import test_tabs { BrowserTab, TestColor, css, open_tab, wait }
+import test_tabs { BrowserTab, TestColor, becomes_true, css, open_tab, wait }
 import ./rules/vector { Vector }
 
 // At this size the sky is 956 pixels square, so a pixel is one unit of the world.
@@ -31,4 +31,16 @@ pub fn readings(tab: BrowserTab) -> List<Text> { tab.texts(css(".reading")) }
 pub fn aim_with_sliders(tab: BrowserTab, sun: Int, tilt: Int) {
   tab.type("Sun", "{sun}")
   tab.type("Tilt", "{tilt}")
+}
+
+// Sends a pulse, and hurries it until it has landed.
+pub fn send(tab: BrowserTab) {
+  tab.click("Send a pulse")
+  tab.click("Hurry it along")
+  expect becomes_true(5s, () => tab.is_visible("Send a pulse"))
+}
+
+pub fn attempt(tab: BrowserTab, sun: Int, tilt: Int) {
+  aim_with_sliders(tab, sun, tilt)
+  send(tab)
 }

@@ -1,6 +1,7 @@
 // The canvases on which the world is drawn, and the gestures that aim in it.
 import browser
 import ./game
+import ./paint/beam
 import ./paint/camera { Camera }
 import ./paint/guides
 import ./paint/pen { fresh_pen }
@@ -98,10 +99,11 @@ view Light() {
   var canvas: HTMLCanvasElement? = none
 
   task repaint {
-    restart on @canvas, @camera, game.round, game.aim
+    restart on @canvas, @camera, game.round, game.aim, game.step, game.trail
 
     pen = fresh_pen(@canvas else return, @camera) else return
-    guides.draw_guide(pen, game.prospect)
+    if game.trail is some(flight) { beam.draw_flight(pen, flight, game.step) }
+    if not game.is_flying { guides.draw_guide(pen, game.prospect) }
   }
 
   <canvas class="beam" on.mount={@canvas = element}></canvas>

@@ -1,6 +1,6 @@
 // A pulse's whole journey, which is worked out as it leaves the sun and then played back slowly.
 import ./aim { Aim }
-import ./light { Haze, Light, no_stronger, white }
+import ./light { Haze, Light, darkness, no_stronger, white }
 import ./vector { Vector }
 import ./world { World, altitude_of, orbit_radius, painter_reach, planet_radius }
 
@@ -34,12 +34,31 @@ spec fn never_strengthens(path: [Pulse]) -> Bool {
 
 pub fn Flight.end(self) -> Pulse { @path[@path.size - 1] }
 
+// The step that a playback has reached, which stays at the last one once it's over.
+pub fn Flight.step_at(self, progress: F64) -> Size { progress.to_int_clamped(0, @path.size - 1) }
+
 // The light that the painter receives, or none for a miss.
 pub fn Flight.arrival(self) -> Light? {
   claim (result is none) == (@ending != :painter)
   claim if result is some(light) { light == @path[@path.size - 1].light }
 
   if @ending == :painter { @end().light } else { none }
+}
+
+// The light that's left behind between two steps of the path.
+pub fn Flight.lost_between(self, from: Size, to: Size) -> Light {
+  require from <= to < @path.size
+  claim never panics
+  claim every i in 0..7 {
+    result.bands[i] + @path[to].light.bands[i] == @path[from].light.bands[i]
+  }
+
+  var lost = darkness
+  for i in 0..7 {
+    lost.bands[i] = @path[from].light.bands[i] - @path[to].light.bands[i]
+  }
+
+  lost
 }
 
 pub fn fly(world: World, aim: Aim) -> Flight { follow(world, aim.origin(), aim.heading()) }

@@ -67,6 +67,22 @@ pub fn Light.color(self) -> Color {
   colors.rgb(screen_level(red), screen_level(green), screen_level(blue))
 }
 
+// The same hue at full brightness, for showing light that would be too faint to see.
+pub fn Light.hue(self) -> Color {
+  (red, green, blue) = @primaries()
+  most = max(max(red, green), max(blue, 1))
+  colors.rgb(
+    screen_level(red * full / most),
+    screen_level(green * full / most),
+    screen_level(blue * full / most),
+  )
+}
+
+// The strength of all the bands together, from 0 for darkness to 1 for white.
+pub fn Light.power(self) -> F64 {
+  F64(Band.all.sum(band => Int(@strength(band)))) / F64(7 * full)
+}
+
 fn screen_level(amount: Int) -> u8 {
   level = colors.linear_to_srgb(F64(amount) / F64(full)) * 255.0
   u8(level.round().to_int_clamped(0, 255))

@@ -48,3 +48,10 @@ test "no channel of the color on the screen ever rises" (light: Light, air: u8, 
   expect after.red() <= before.red() and after.green() <= before.green()
   expect after.blue() <= before.blue()
 }
+
+test "faint light shows its hue at full brightness" {
+  expect Light { bands: [100; 7] }.hue() == colors.rgb(255, 255, 255)
+  expect Light { bands: [0, 0, 0, 0, 0, 0, 100] }.hue() == colors.rgb(255, 0, 0)
+  expect darkness.hue() == colors.rgb(0, 0, 0)
+  expect white.power() == 1.0 and darkness.power() == 0.0
+}
