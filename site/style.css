@@ -8,7 +8,8 @@
   --paper: #f7f0e1;
   --ink: #2b2230;
   --faint-ink: #6a5d58;
-  --rule: #ddd0b8;
+  --rule: #d6c8ad;
+  --stroke-height: 7rem;
 }
 
 body { margin: 0; background: var(--space) }
@@ -55,7 +56,7 @@ body { margin: 0; background: var(--space) }
 }
 
 .rounds { display: grid; grid-template-columns: repeat(8, 1fr) }
-.rounds button { display: grid; justify-items: center; gap: 0.2rem; padding: 0.3rem 0 0.1rem }
+.rounds button { display: grid; justify-items: center; gap: 0.35rem; padding: 0.3rem 0 0.1rem; font-size: 0.7rem }
 
 .dab { width: 1.75rem; height: 1.75rem; border-radius: 55% 45% 52% 48% / 48% 56% 44% 52% }
 [aria-current="step"] .dab { box-shadow: 0 0 0 2px var(--paper), 0 0 0 4px var(--ink) }

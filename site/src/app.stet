@@ -1,6 +1,8 @@
 // Aim for That Orange: a game of sending a painter the color that she has mixed.
+import ./card { Comparison, Stars, Swatches, Verdict }
 import ./controls { Controls, press_key }
 import ./game
+import ./rules/judge { stars_for }
 import ./rules/rounds { Round }
 import ./stage { Stage }
 
@@ -12,7 +14,10 @@ view Page() {
     <Stage/>
     <div class="studio light">
       <RoundPicker/>
+      <Comparison/>
+      <Verdict/>
       <Controls/>
+      <Swatches/>
     </div>
   </main>
 }
@@ -27,6 +32,7 @@ view RoundPicker() {
         on.click={game.open_round(round)}
       >
         <span class="dab" style.background-color="{round.target()}"></span>
+        <Stars count={stars_for(game.book.best(round)?.score else 0)}/>
       </button>
     }
   </nav>

@@ -10,17 +10,22 @@ const steps_a_second = 85.0
 const hurried_pace = 6.0
 
 // A pulse that's in the air. Its attempt is already saved, so nothing can stop it from counting.
-data Launch { attempts_before: Size, is_hurried: Bool = false }
-
-pub var round = Round.honey
-pub var aim = opening_aim(:honey)
-var launch: Launch? = none
-
-// The flight whose trail is in the sky, and how far along it the playback is.
-pub var trail: Flight? = none
-pub var step = 0.0
+data Launch { flight: Flight, attempts_before: Size, is_hurried: Bool = false }
 
 live saved = storage.slot("sketchbook", Sketchbook())
+
+// The page opens where the player left off.
+pub var round = @saved.value.attempts.last()?.round else Round.honey
+pub var aim = @saved.value.attempts.last()?.aim else opening_aim(:honey)
+
+var launch: Launch? = none
+
+// The position in the round of the attempt to show. If there's none, the latest is shown.
+var chosen: Int? = none
+
+// How far along the trail the playback is. At rest it's far past the end.
+const at_rest = 1e6
+pub var step = at_rest
 
 pub live is_flying = @launch is not none
 
@@ -31,6 +36,24 @@ pub live book = if @launch is some(launch) {
   @saved.value
 }
 
+pub live attempts = @book.attempts_at(@round)
+
+// The attempt that's on her card. There's none while a pulse is in the air.
+pub live inspected_index: Int? = if @is_flying or @attempts.is_empty() {
+  none
+} else {
+  @chosen else (@attempts.size - 1)
+}
+
+pub live inspected = @attempts.get(try @inspected_index)
+
+// The flight whose trail is in the sky.
+pub live trail = if @launch is some(launch) {
+  some(launch.flight)
+} else {
+  @inspected.map(attempt => fly(@round.world, attempt.aim))
+}
+
 // Where a pulse would go if it were sent now. The player is shown only the start of it.
 pub live prospect = fly(@round.world, @aim)
 
@@ -38,8 +61,15 @@ pub fn open_round(next: Round) {
   if next == @round { return }
   land()
   @round = next
-  @aim = opening_aim(next)
-  @trail = none
+  @aim = @attempts.last()?.aim else opening_aim(next)
+  @chosen = none
+}
+
+// Shows an earlier attempt again, and aims as it was aimed.
+pub fn revisit(index: Int) {
+  land()
+  @aim = @attempts[index].aim
+  @chosen = index
 }
 
 pub fn set_aim(next: Aim) { @aim = next }
@@ -58,8 +88,10 @@ fn send() {
     it.attempts.size - 1
   })
 
-  @launch = Launch { attempts_before }
-  @trail = flight
+  @launch = Launch { flight, attempts_before }
+
+  // The card will show this attempt, even if another tab adds a later one before it lands.
+  @chosen = @attempts.size
   @step = 0.0
   play_back(F64(flight.path.size - 1))
 }
@@ -78,10 +110,13 @@ action play_back(last_step: F64) {
     @step += seconds * steps_a_second * pace
     if @step >= last_step { @launch = none }
   }
+
+  @step = at_rest
 }
 
 // Ends the playback at once.
 fn land() {
   play_back.stop()
   @launch = none
+  @step = at_rest
 }

@@ -44,3 +44,6 @@ pub fn attempt(tab: BrowserTab, sun: Int, tilt: Int) {
   aim_with_sliders(tab, sun, tilt)
   send(tab)
 }
+
+// The words under each of the round's swatches.
+pub fn swatches(tab: BrowserTab) -> List<Text> { tab.texts(css(".swatches li")) }

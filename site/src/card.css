@@ -1,0 +1,55 @@
+/* The two strokes touch, since colors are easiest to compare along an edge that they share. */
+.comparison { display: grid; grid-template-columns: 1fr 1fr }
+figure { margin: 0 }
+figcaption { text-align: center; font-size: 0.85rem; color: var(--faint-ink) }
+svg, .blank { display: block; width: 100%; height: var(--stroke-height) }
+.bristles { fill: none; stroke: var(--paper); stroke-width: 0.7; opacity: 0.35 }
+.arrived { scale: -1 1; animation: brush 0.5s ease-out }
+
+@keyframes brush {
+  from { clip-path: inset(0 0 100% 0) }
+  to { clip-path: inset(0) }
+}
+
+.blank {
+  display: grid;
+  place-items: center;
+  box-sizing: border-box;
+  border: 1.5px dashed var(--rule);
+  border-inline-start: 0;
+  border-radius: 0 0.6rem 0.6rem 0;
+  font: italic 1rem var(--font-heading);
+  color: var(--faint-ink);
+}
+
+.verdict { display: flex; align-items: center; gap: 1rem; min-height: 4.2rem }
+.verdict p { margin: 0 }
+.score { display: grid; justify-items: center; flex: 0 0 5rem }
+.score strong { font: 600 2rem/1.1 var(--font-heading) }
+
+.stars { color: var(--rule); line-height: 1; white-space: nowrap }
+.earned { color: #c2560c }
+
+.swatches { display: flex; flex-wrap: wrap; gap: 0.3rem; margin: 0; padding: 0; list-style: none }
+.swatches li { margin: 0 }
+
+.swatches button {
+  display: grid;
+  justify-items: center;
+  padding: 0.15rem;
+  font-size: 0.75rem;
+  color: var(--faint-ink);
+}
+
+.swatches [aria-pressed="true"] { box-shadow: inset 0 -2px var(--ink); border-radius: 0; color: var(--ink) }
+
+.chip-of-paint {
+  width: 1.85rem;
+  height: 1.6rem;
+  border-radius: 3px 5px 9px 4px / 4px 3px 5px 9px;
+  box-shadow: inset 0 0 0 1px rgb(0 0 0 / 0.08);
+}
+
+@media (prefers-reduced-motion: reduce) {
+  .arrived { animation: none }
+}

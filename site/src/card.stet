@@ -1,0 +1,77 @@
+// The painter's card: her color, the light that arrived beside it, and every swatch so far.
+import colors { Color }
+import ./game
+import ./rules/judge { Swatch, scores_for_stars, stars_for }
+
+// The outline of one downward stroke of a wide brush, and the lines that its bristles leave.
+const stroke_outline = "M5 9Q30 2 62 6T120 4L120 82 113 90 107 84 98 94 90 86 80 92 70 85 60 95 50 87 41 93 31 85 22 92 13 84 6 88Q1 48 5 9Z"
+
+const bristle_lines =
+  "M15 52Q13 70 14 86M31 66V87M50 58Q49 74 50 89M70 70V87M90 60Q91 76 90 88M107 68V86"
+
+pub view Comparison() {
+  live swatch = game.inspected?.swatch()
+
+  <section class="comparison" aria-label="Comparison">
+    <figure>
+      <Stroke class="target" color={game.round.target()}/>
+      <figcaption>"Her color"</figcaption>
+    </figure>
+    <figure>
+      if @swatch is some(swatch) {
+        <Stroke class="arrived" key={game.inspected_index} color={swatch.color}/>
+      } else {
+        <div class="blank">
+          if game.is_flying { "On its way…" } else { "Nothing yet" }
+        </div>
+      }
+      <figcaption>"Your light"</figcaption>
+    </figure>
+  </section>
+}
+
+view Stroke(color: Color, ...svg) {
+  <svg viewBox="0 0 120 96" preserveAspectRatio="none" aria-hidden="true" ...>
+    <path class="paint" d={stroke_outline} fill="{color}"/>
+    <path class="bristles" d={bristle_lines}/>
+  </svg>
+}
+
+pub view Verdict() {
+  <div class="verdict" role="status">
+    if game.inspected?.swatch() is some(swatch) {
+      <p class="score">
+        <strong>"{swatch.score}%"</strong>
+        <Stars count={stars_for(swatch.score)}/>
+      </p>
+    }
+  </div>
+}
+
+pub view Stars(count: Int) {
+  <span class="stars" role="img" aria-label={count.with_noun("star", "stars")}>
+    for i in 0..scores_for_stars.size { <span class.earned={i < count}>"★"</span> }
+  </span>
+}
+
+pub view Swatches() {
+  <ol class="swatches" aria-label="Attempts">
+    for i, swatch in game.book.swatches(game.round) key i {
+      <li>
+        <button
+          class="plain"
+          aria-label="Attempt {i + 1}: {describe(swatch)}"
+          aria-pressed={i == game.inspected_index}
+          on.click={game.revisit(i)}
+        >
+          <span class="chip-of-paint" style.background-color="{swatch.color}"></span>
+          if swatch.is_miss { "miss" } else { "{swatch.score}" }
+        </button>
+      </li>
+    }
+  </ol>
+}
+
+fn describe(swatch: Swatch) -> Text {
+  if swatch.is_miss { "a miss" } else { "{swatch.score}%" }
+}

@@ -1,0 +1,119 @@
+import test_tabs { BrowserTab, css, wait }
+import ./helpers { aim_with_sliders, attempt, beam_at, open_game, readings, rgb, swatches }
+import ./rules/vector { Vector }
+
+with test_tabs
+
+fn paint(tab: BrowserTab, stroke: Str) -> Text? { tab.attribute(css(".{stroke} .paint"), "fill") }
+
+test "the light that arrives is brushed beside her color, once it has landed" {
+  tab = open_game()
+  expect paint(tab, "target") == "#f6cb79ff" and tab.is_visible("Nothing yet")
+  aim_with_sliders(tab, -40, 290)
+  tab.click("Send a pulse")
+  wait(1s)
+  expect tab.is_visible("On its way…") and swatches(tab) == []
+  wait(3s)
+  expect paint(tab, "arrived") == "#f6cb79ff"
+  expect tab.texts(css(".score strong")) == ["100%"] and swatches(tab) == ["100"]
+  expect tab.attribute(css(".score .stars"), "aria-label") == "3 stars"
+}
+
+test "a miss is a black swatch, and doesn't take away the stars already won" {
+  tab = open_game()
+  attempt(tab, -40, 290)
+  attempt(tab, -90, 0)
+  expect swatches(tab) == ["100", "miss"] and paint(tab, "arrived") == "#000000ff"
+  expect tab.has_text(css(".score"), "0%") and tab.count(css(".score .earned")) == 0
+  expect (tab.attribute(css(".swatches li:last-child span"), "style") else "").contains(
+    "rgb(0, 0, 0)"
+  )
+  expect tab.count(css(".rounds button:first-child .earned")) == 3
+  expect tab.count(css(".rounds .earned")) == 3
+}
+
+test "pressing the button again and again during a flight adds only one swatch" {
+  tab = open_game()
+  tab.double_click("Send a pulse")
+  tab.click("Hurry it along")
+  wait(5s)
+  expect swatches(tab).size == 1
+}
+
+test "aiming elsewhere during a flight doesn't change what arrives" {
+  tab = open_game()
+  aim_with_sliders(tab, -40, 290)
+  tab.click("Send a pulse")
+  aim_with_sliders(tab, -90, 0)
+  wait(4s)
+  expect swatches(tab) == ["100"]
+}
+
+test "a flight that's interrupted still adds its one swatch, to its own round" {
+  tab = open_game()
+  aim_with_sliders(tab, -40, 290)
+  tab.click("Send a pulse")
+  wait(400ms)
+  if each(true, false) {
+    tab.reload()
+  } else {
+    tab.click("Round 3: Ochre")
+    expect swatches(tab) == []
+    tab.click("Round 1: Honey")
+  }
+
+  wait(4s)
+  expect swatches(tab) == ["100"]
+}
+
+test "an earlier swatch brings back its aim, its color and its trail" {
+  tab = open_game()
+  attempt(tab, -90, 0)
+  attempt(tab, -40, 290)
+  on_first_trail = Vector { x: -400.0 }
+  expect beam_at(tab, on_first_trail) != rgb(255, 255, 255)
+  tab.click("Attempt 1: a miss")
+  expect readings(tab) == ["-90°", "0.0°"] and paint(tab, "arrived") == "#000000ff"
+  expect beam_at(tab, on_first_trail) == rgb(255, 255, 255)
+  attempt(tab, -40, 290)
+  expect swatches(tab) == ["miss", "100", "100"] and paint(tab, "arrived") == "#f6cb79ff"
+}
+
+test "two tabs that send at the same time each add their swatch" {
+  (one, other) = (open_game(), open_game())
+  aim_with_sliders(one, -40, 290)
+  aim_with_sliders(other, -90, 0)
+  one.click("Send a pulse")
+  other.click("Send a pulse")
+  wait(4s)
+  expect swatches(one) == ["100", "miss"] and swatches(other) == ["100", "miss"]
+  expect paint(one, "arrived") == "#f6cb79ff" and paint(other, "arrived") == "#000000ff"
+}
+
+test "swatches are still added when the browser can't save them" {
+  tab = open_game()
+  tab.set_storage_full(true)
+  attempt(tab, -40, 290)
+  attempt(tab, -90, 0)
+  expect swatches(tab) == ["100", "miss"]
+}
+
+test "a damaged save starts a fresh sketchbook" {
+  tab = open_game()
+  tab.store(:local, "sketchbook", `{"attempts":[{"round":"honey","aim":{"sun":999,"tilt":0}}]}`)
+  tab.reload()
+  attempt(tab, -40, 290)
+  expect swatches(tab) == ["100"]
+}
+
+test "the page opens at the round and the aim that were last tried" {
+  tab = open_game()
+  tab.click("Round 5: Rose")
+  attempt(tab, 26, -328)
+  tab.reload()
+  expect paint(tab, "target") == paint(tab, "arrived") and readings(tab) == ["26°", "-32.8°"]
+  tab.click("Round 3: Ochre")
+  expect readings(tab) == ["-50°", "0.0°"]
+  tab.click("Round 5: Rose")
+  expect readings(tab) == ["26°", "-32.8°"]
+}
