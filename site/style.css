@@ -74,3 +74,13 @@ body { margin: 0; background: var(--space) }
 .reading { text-align: end; font-variant-numeric: tabular-nums; color: var(--faint-ink) }
 
 .send { margin-top: 0.35rem; min-height: 2.9rem; font-size: 1.05rem }
+
+.round-title {
+  display: flex;
+  align-items: baseline;
+  justify-content: space-between;
+  margin: 0;
+  font: 600 1.6rem/1.1 var(--font-heading);
+}
+
+.round-title small { font: 0.85rem var(--font-sans); color: var(--faint-ink) }

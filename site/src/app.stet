@@ -4,6 +4,7 @@ import ./controls { Controls, press_key }
 import ./game
 import ./rules/judge { stars_for }
 import ./rules/rounds { Round }
+import ./spectrum { Spectrum }
 import ./stage { Stage }
 
 view Page() {
@@ -12,8 +13,12 @@ view Page() {
       <h1>"Aim for " <em>"That Orange"</em></h1>
     </header>
     <Stage/>
+    <Spectrum/>
     <div class="studio light">
       <RoundPicker/>
+      <h2 class="round-title">
+        {game.round.title} <small>"Color {game.round.number()} of {Round.all.size}"</small>
+      </h2>
       <Comparison/>
       <Verdict/>
       <Controls/>

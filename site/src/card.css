@@ -24,6 +24,7 @@ svg, .blank { display: block; width: 100%; height: var(--stroke-height) }
 
 .verdict { display: flex; align-items: center; gap: 1rem; min-height: 4.2rem }
 .verdict p { margin: 0 }
+.remark { font: italic 1.05rem/1.3 var(--font-heading) }
 .score { display: grid; justify-items: center; flex: 0 0 5rem }
 .score strong { font: 600 2rem/1.1 var(--font-heading) }
 

@@ -2,6 +2,7 @@
 import colors { Color }
 import ./game
 import ./rules/judge { Swatch, scores_for_stars, stars_for }
+import ./words
 
 // The outline of one downward stroke of a wide brush, and the lines that its bristles leave.
 const stroke_outline = "M5 9Q30 2 62 6T120 4L120 82 113 90 107 84 98 94 90 86 80 92 70 85 60 95 50 87 41 93 31 85 22 92 13 84 6 88Q1 48 5 9Z"
@@ -39,11 +40,15 @@ view Stroke(color: Color, ...svg) {
 
 pub view Verdict() {
   <div class="verdict" role="status">
-    if game.inspected?.swatch() is some(swatch) {
+    if game.inspected is some(attempt) and game.trail is some(flight) {
+      swatch = attempt.swatch()
       <p class="score">
         <strong>"{swatch.score}%"</strong>
         <Stars count={stars_for(swatch.score)}/>
       </p>
+      <p class="remark">{words.remark(attempt, flight.ending)}</p>
+    } else {
+      <p class="remark">{words.request(game.round)}</p>
     }
   </div>
 }

@@ -1,0 +1,34 @@
+// Seven bars that show what's left of each band, as the pulse travels.
+import ./game
+import ./paint/beam { band_color }
+import ./rules/light { Band, Light, darkness, full, white }
+
+// A pulse in the air, or else what arrived, or else the sunlight that's waiting to be sent.
+live shown = if game.is_flying and game.trail is some(flight) {
+  flight.path[flight.step_at(game.step)].light
+} else if game.inspected is some(attempt) {
+  attempt.arrival else darkness
+} else {
+  white
+}
+
+fn percent(light: Light, band: Band) -> Int { (light.strength(band) * 100 + full / 2) / full }
+
+pub view Spectrum() {
+  <figure class="spectrum">
+    <div class="bands">
+      for band in Band.all {
+        (left, wanted) = (percent(@shown, band), percent(game.round.mixed(), band))
+        <div class="band" role="img" aria-label="{band.name}: {left}% left, {wanted}% in hers">
+          <div
+            class="left"
+            style.height="{left}%"
+            style.background-color="{band_color(band)}"
+          ></div>
+          <div class="wanted" style.bottom="{wanted}%"></div>
+        </div>
+      }
+    </div>
+    <figcaption>"Light left. " <span>"The marks are hers."</span></figcaption>
+  </figure>
+}

@@ -1,0 +1,55 @@
+// What the painter says.
+import ./rules/advice { Advice, advise }
+import ./rules/flight { Ending }
+import ./rules/judge { stars_for }
+import ./rules/rounds { Round }
+import ./rules/sketchbook { Attempt }
+
+pub table request(round: Round) -> Str {
+  :honey    => "Air steals the blue from light. Send me some that has lost just a little."
+  :orange   => "Now the one I came for. Skim the planet, so the air carries the light round to me."
+  :ochre    => "Dust dims every color alike. Orange in the shade is just what my hills need."
+  :willow   => "Water drinks the red. Skip a pulse off the lake, and I'll have my green."
+  :rose     => "Ozone takes the green and spares the blue. Don't let the air undo its work."
+  :ember    => "Red needs more air than any open path has. Dense air can hold light like a river."
+  :moss     => "A darker green, please. One lake lies in the open, and one under the dust."
+  :mulberry => "The last color before the night. You know everything in this sky by now."
+}
+
+pub fn remark(attempt: Attempt, ending: Ending) -> Text {
+  light = attempt.arrival else return on_miss(ending)
+  stars = stars_for(attempt.swatch().score)
+  if stars == 3 { return "That's it exactly!" }
+
+  advice = advise(light, attempt.round.mixed(), attempt.round.world)
+  opening = ["{complaint(advice)}.", "I can use that.", "Very close!"][stars]
+  "{opening} {remedy(advice)}"
+}
+
+table on_miss(ending: Ending) -> Str {
+  :ground => "That one hit the ground. Move the sun, and the path will swing round with it."
+  :space  => "That one got away into space. Its trail shows how close it came."
+  else    => "That one faded before it found me."
+}
+
+table complaint(advice: Advice) -> Str {
+  :more(:air)   => "Too pale"
+  :less(:air)   => "Too deep"
+  :more(:dust)  => "Too bright"
+  :less(:dust)  => "Too dark"
+  :more(:ozone) => "Not pink enough"
+  :less(:ozone) => "Too pink"
+  :more(:water) => "Not green enough"
+  :less(:water) => "Too green"
+}
+
+table remedy(advice: Advice) -> Str {
+  :more(:air)   => "It wants a longer path through the air."
+  :less(:air)   => "It wants a shorter path through the air."
+  :more(:dust)  => "It wants more dust."
+  :less(:dust)  => "It wants less dust."
+  :more(:ozone) => "It wants more ozone."
+  :less(:ozone) => "It wants less ozone."
+  :more(:water) => "It wants a bounce off a lake."
+  :less(:water) => "It wants to stay off the water."
+}

@@ -1,0 +1,25 @@
+import test_tabs { BrowserTab, css }
+import ./helpers { attempt, open_game }
+
+with test_tabs
+
+fn said(tab: BrowserTab) -> Text { tab.texts(css(".remark")).join("") }
+
+test "she asks for a color, and then says what each attempt needs" {
+  tab = open_game()
+  expect said(tab).starts_with("Air steals the blue")
+  attempt(tab, 15, 0)
+  expect said(tab) == "Too pale. It wants a longer path through the air."
+  attempt(tab, -120, 385)
+  expect said(tab) == "Too deep. It wants a shorter path through the air."
+  attempt(tab, -40, 290)
+  expect said(tab) == "That's it exactly!"
+}
+
+test "she says where a miss went" {
+  tab = open_game()
+  attempt(tab, -90, 0)
+  expect said(tab).starts_with("That one hit the ground.")
+  attempt(tab, -90, 600)
+  expect said(tab).starts_with("That one got away into space.")
+}
