@@ -73,7 +73,10 @@ body { margin: 0; background: var(--space) }
 .dial input { width: 100% }
 .reading { text-align: end; font-variant-numeric: tabular-nums; color: var(--faint-ink) }
 
-.send { margin-top: 0.35rem; min-height: 2.9rem; font-size: 1.05rem }
+.actions { display: flex; gap: 0.5rem; margin-top: 0.35rem }
+.actions button { min-height: 2.9rem; font-size: 1rem }
+.send { flex: 1 }
+.onward { border-color: #f59a2e; background: #f59a2e; color: var(--ink) }
 
 .round-title {
   display: flex;
@@ -84,3 +87,13 @@ body { margin: 0; background: var(--space) }
 }
 
 .round-title small { font: 0.85rem var(--font-sans); color: var(--faint-ink) }
+
+.easel { display: block; flex: none; width: 100%; max-width: 26rem; margin: auto auto 0; padding: 0; cursor: zoom-in }
+
+dialog { background: var(--paper); color: var(--ink) }
+dialog h2 { font: 600 1.5rem/1.2 var(--font-heading) }
+dialog footer { display: flex; flex-wrap: wrap; justify-content: flex-end; gap: 0.5rem }
+
+.exhibit { width: min(52rem, 100vw - 2rem, 160dvh - 24rem); min-width: 18rem; max-width: none }
+.exhibit h2 { margin: 0; font-style: italic }
+.tally { margin: 0; color: var(--faint-ink) }

@@ -1,11 +1,16 @@
 // Aim for That Orange: a game of sending a painter the color that she has mixed.
+import widgets/dialog
 import ./card { Comparison, Stars, Swatches, Verdict }
 import ./controls { Controls, press_key }
+import ./gallery { Gallery }
 import ./game
-import ./rules/judge { stars_for }
+import ./rules/progress
 import ./rules/rounds { Round }
 import ./spectrum { Spectrum }
 import ./stage { Stage }
+
+// Swatches are only ever erased once the player has agreed to it.
+claim before game.start_over() { dialog.confirm returned true }
 
 view Page() {
   <main class="game dark" on.keydown={press_key(event)}>
@@ -23,6 +28,7 @@ view Page() {
       <Verdict/>
       <Controls/>
       <Swatches/>
+      <Gallery/>
     </div>
   </main>
 }
@@ -37,7 +43,7 @@ view RoundPicker() {
         on.click={game.open_round(round)}
       >
         <span class="dab" style.background-color="{round.target()}"></span>
-        <Stars count={stars_for(game.book.best(round)?.score else 0)}/>
+        <Stars count={progress.stars(game.book, round)}/>
       </button>
     }
   </nav>

@@ -2,6 +2,7 @@
 import browser
 import icons { Icon }
 import widgets/shortcuts { Command }
+import ./gallery { Onward }
 import ./game
 import ./rules/aim { Aim, Tilt, max_tilt }
 
@@ -55,13 +56,16 @@ pub view Controls() {
       on.nudge={game.nudge(tilt: value)}
       on.slide={game.set_aim(Aim { ..game.aim, tilt: Tilt(value) })}
     />
-    <button class="primary send" on.click={game.send_or_hurry()}>
-      if game.is_flying {
-        <Icon name={icons.fast_forward}/>"Hurry it along"
-      } else {
-        <Icon name={icons.sun}/>"Send a pulse"
-      }
-    </button>
+    <div class="actions">
+      <button class="primary send" on.click={game.send_or_hurry()}>
+        if game.is_flying {
+          <Icon name={icons.fast_forward}/>"Hurry it along"
+        } else {
+          <Icon name={icons.sun}/>"Send a pulse"
+        }
+      </button>
+      <Onward/>
+    </div>
   </section>
 }
 

@@ -65,6 +65,14 @@ pub fn open_round(next: Round) {
   @chosen = none
 }
 
+pub fn start_over() {
+  land()
+  @saved.set(Sketchbook())
+  @round = :honey
+  @aim = opening_aim(:honey)
+  @chosen = none
+}
+
 // Shows an earlier attempt again, and aims as it was aimed.
 pub fn revisit(index: Int) {
   land()

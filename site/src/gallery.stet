@@ -1,0 +1,64 @@
+// The way on to the next color, and the painting at full size.
+import icons { Icon }
+import widgets/dialog
+import ./game
+import ./painting { Brushwork, Painting }
+import ./rules/progress
+import ./rules/rounds { Round }
+
+var is_open = false
+
+live next_round = progress.next_bare(game.book, game.round)
+
+// This appears once the round's color has been painted.
+pub view Onward() {
+  if progress.stars(game.book, game.round) == 0 { return }
+  <button
+    class="onward"
+    on.click={if @next_round is some(round) { game.open_round(round) } else { @is_open = true }}
+  >
+    if @next_round is none { "Unveil it" } else { "Next color" }
+    <Icon name={icons.arrow_right}/>
+  </button>
+}
+
+pub view Gallery() {
+  <Brushwork/>
+  <button class="plain easel" aria-label="Look at her painting" on.click={@is_open = true}>
+    <Painting/>
+  </button>
+  if @is_open { <Exhibit/> }
+  <dialog.ConfirmDialog/>
+}
+
+view Exhibit() {
+  live title = if @next_round is none { "Sunset, in your light" } else { "Sunset, unfinished" }
+
+  <dialog.Dialog class="exhibit" aria-label={@title} on.close={@is_open = false}>
+    <Painting/>
+    <h2>{@title}</h2>
+    <p class="tally">
+      "{progress.total_stars(game.book)} of {Round.all.size * 3} stars, "
+      "from {game.book.attempts.size.with_noun("pulse", "pulses")} of sunlight."
+    </p>
+    <footer>
+      <button class="ghost" on.click={ask_to_start_over()}>"Start a new painting"</button>
+      <button class="primary" autofocus on.click={@is_open = false}>"Back to the sky"</button>
+    </footer>
+  </dialog.Dialog>
+}
+
+action ask_to_start_over() {
+  skip if running
+
+  detail = "This one and all of your swatches will be gone."
+  if await dialog.confirm(
+    "Start a new painting?",
+    detail: detail,
+    accept: "Start over",
+    is_destructive: true,
+  ) {
+    game.start_over()
+    @is_open = false
+  }
+}

@@ -1,0 +1,58 @@
+import test_tabs { BrowserTab, css, role }
+import ./helpers { attempt, open_game, swatches }
+import ./rules/rounds { Round, solution }
+
+with test_tabs
+
+const bare = "#fffcf4ff"
+
+fn fill(tab: BrowserTab, shape: Str) -> Text? { tab.attribute(css(".easel .{shape}"), "fill") }
+
+test "a color goes into the painting once it has a star, and a better one replaces it" {
+  tab = open_game()
+  attempt(tab, 15, 0)
+  expect fill(tab, "sun") == bare and not tab.is_visible("Next color")
+
+  attempt(tab, -38, 322)
+  expect tab.count(css(".score .earned")) == 1 and tab.has_text(css(".remark"), "I can use that.")
+  expect fill(tab, "sun") == tab.attribute(css(".arrived .paint"), "fill")
+  expect fill(tab, "sun") != "#f6cb79ff" and fill(tab, "meadow") == bare
+
+  attempt(tab, -40, 290)
+  attempt(tab, 15, 0)
+  expect fill(tab, "sun") == "#f6cb79ff"
+  tab.click("Next color")
+  expect tab.is_visible("Color 2 of 8") and swatches(tab) == []
+}
+
+test "the whole game can be played through to the finished painting" {
+  set_time_limit(120s)
+  tab = open_game()
+  attempt(tab, -90, 0)
+  for round in Round.all {
+    attempt(tab, (solution(round).sun + 180) % 360 - 180, solution(round).tilt)
+    tab.click(if round == :mulberry { "Unveil it" } else { "Next color" })
+  }
+
+  expect tab.is_visible(role(:dialog, "Sunset, in your light"))
+  expect tab.texts(css(".tally")) == ["24 of 24 stars, from 9 pulses of sunlight."]
+  expect tab.count(css(".bare")) == 0 and fill(tab, "lake") == "#ed8d20ff"
+}
+
+test "starting over asks first, and then clears everything" {
+  tab = open_game()
+  tab.click("Round 5: Rose")
+  attempt(tab, 26, -328)
+  tab.click("Look at her painting")
+  expect tab.is_visible(role(:dialog, "Sunset, unfinished"))
+  tab.click("Start a new painting")
+  tab.press("escape")
+  expect tab.texts(css(".tally")) == ["3 of 24 stars, from 1 pulse of sunlight."]
+
+  tab.click("Start a new painting")
+  tab.click("Start over")
+  expect tab.is_visible("Color 1 of 8") and fill(tab, "high_sky") == bare
+  tab.reload()
+  tab.click("Round 5: Rose")
+  expect swatches(tab) == []
+}
