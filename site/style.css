@@ -97,3 +97,20 @@ dialog footer { display: flex; flex-wrap: wrap; justify-content: flex-end; gap: 
 .exhibit { width: min(52rem, 100vw - 2rem, 160dvh - 24rem); min-width: 18rem; max-width: none }
 .exhibit h2 { margin: 0; font-style: italic }
 .tally { margin: 0; color: var(--faint-ink) }
+
+.tools, .gestures { grid-area: sky; z-index: 1 }
+.tools { place-self: start end; display: flex; margin: 1rem; color: #d9dbf0 }
+
+.gestures {
+  place-self: end;
+  margin: 1.1rem 1.5rem;
+  font-size: 0.8rem;
+  text-align: end;
+  color: #b9bcd8;
+  pointer-events: none;
+}
+
+.hint { margin: -0.4rem 0 0; font-size: 0.85rem; color: var(--faint-ink) }
+
+.instructions { width: min(34rem, 100vw - 2rem) }
+.instructions p { color: inherit }

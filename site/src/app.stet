@@ -4,6 +4,7 @@ import ./card { Comparison, Stars, Swatches, Verdict }
 import ./controls { Controls, press_key }
 import ./gallery { Gallery }
 import ./game
+import ./help { Help, Hint }
 import ./rules/progress
 import ./rules/rounds { Round }
 import ./spectrum { Spectrum }
@@ -19,6 +20,7 @@ view Page() {
     </header>
     <Stage/>
     <Spectrum/>
+    <Help/>
     <div class="studio light">
       <RoundPicker/>
       <h2 class="round-title">
@@ -28,6 +30,7 @@ view Page() {
       <Verdict/>
       <Controls/>
       <Swatches/>
+      <Hint/>
       <Gallery/>
     </div>
   </main>

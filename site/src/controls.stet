@@ -6,9 +6,9 @@ import ./gallery { Onward }
 import ./game
 import ./rules/aim { Aim, Tilt, max_tilt }
 
-type Order = send | sun(i16) | tilt(i16)
+pub type Order = send | sun(i16) | tilt(i16)
 
-const commands: List<Command<Order>> = [
+pub const commands: List<Command<Order>> = [
   Command { id: :send, label: "Send a pulse, or hurry it", keys: "space" },
   Command { id: :sun(1), label: "Sun clockwise", keys: "right" },
   Command { id: :sun(-1), label: "Sun counterclockwise", keys: "left" },
@@ -33,17 +33,14 @@ pub fn press_key(event: KeyEvent) {
   }
 }
 
-// The slider puts the top of the orbit in its middle, since that's where the painter stands.
-live sun_degrees = (game.aim.sun + 180) % 360 - 180
-
 pub view Controls() {
   <section class="controls" aria-label="Aim">
     <Dial
       name="Sun"
-      position={@sun_degrees}
+      position={game.aim.sun_from_top()}
       low={-180}
       high={179}
-      reading="{@sun_degrees}°"
+      reading="{game.aim.sun_from_top()}°"
       on.nudge={game.nudge(sun: value)}
       on.slide={game.set_aim(Aim { ..game.aim, sun: value.floor_mod(360) })}
     />

@@ -30,7 +30,7 @@ test "the whole game can be played through to the finished painting" {
   tab = open_game()
   attempt(tab, -90, 0)
   for round in Round.all {
-    attempt(tab, (solution(round).sun + 180) % 360 - 180, solution(round).tilt)
+    attempt(tab, solution(round).sun_from_top(), solution(round).tilt)
     tab.click(if round == :mulberry { "Unveil it" } else { "Next color" })
   }
 

@@ -3,11 +3,14 @@ import storage
 import ./paint/beam { afterglow }
 import ./rules/aim { Aim }
 import ./rules/flight { Flight, fly }
-import ./rules/rounds { Round, opening_aim }
+import ./rules/progress
+import ./rules/rounds { Round, opening_aim, solution }
 import ./rules/sketchbook { Sketchbook }
 
 const steps_a_second = 85.0
 const hurried_pace = 6.0
+const old_trails_shown = 4
+const attempts_before_hint = 3
 
 // A pulse that's in the air. Its attempt is already saved, so nothing can stop it from counting.
 data Launch { flight: Flight, attempts_before: Size, is_hurried: Bool = false }
@@ -19,6 +22,7 @@ pub var round = @saved.value.attempts.last()?.round else Round.honey
 pub var aim = @saved.value.attempts.last()?.aim else opening_aim(:honey)
 
 var launch: Launch? = none
+var hinted_rounds = Set<Round>()
 
 // The position in the round of the attempt to show. If there's none, the latest is shown.
 var chosen: Int? = none
@@ -54,6 +58,18 @@ pub live trail = if @launch is some(launch) {
   @inspected.map(attempt => fly(@round.world, attempt.aim))
 }
 
+pub live old_trails = @attempts[max(@attempts.size - old_trails_shown, 0)..].map(
+  attempt => fly(@round.world, attempt.aim)
+)
+
+pub live is_new = @saved.value.attempts.is_empty()
+
+// A hint gives away where the sun stands in this aim, and leaves its tilt to be found.
+pub live hint = if @hinted_rounds.has(@round) { some(solution(@round)) } else { none }
+
+pub live can_ask_for_hint =
+  @hint is none and @attempts.size >= attempts_before_hint and progress.stars(@book, @round) < 3
+
 // Where a pulse would go if it were sent now. The player is shown only the start of it.
 pub live prospect = fly(@round.world, @aim)
 
@@ -70,6 +86,7 @@ pub fn start_over() {
   @saved.set(Sketchbook())
   @round = :honey
   @aim = opening_aim(:honey)
+  @hinted_rounds = Set<Round>()
   @chosen = none
 }
 
@@ -79,6 +96,8 @@ pub fn revisit(index: Int) {
   @aim = @attempts[index].aim
   @chosen = index
 }
+
+pub fn ask_for_hint() { @hinted_rounds.add(@round) }
 
 pub fn set_aim(next: Aim) { @aim = next }
 

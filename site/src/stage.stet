@@ -85,10 +85,15 @@ view Scenery() {
   var canvas: HTMLCanvasElement? = none
 
   task repaint {
-    restart on @canvas, @camera, game.round, game.aim.sun
+    restart on @canvas, @camera, game.round, game.aim.sun, game.old_trails, game.hint, game.is_new
 
     pen = fresh_pen(@canvas else return, @camera) else return
     draw_scenery(pen, @camera, game.round, F64(game.aim.sun))
+    for flight in game.old_trails { guides.draw_old_trail(pen, flight) }
+    if game.hint is some(hint) { guides.draw_hint(pen, @camera, hint.origin()) }
+    if game.is_new {
+      guides.label_on_orbit(pen, @camera, "drag me", game.aim.origin())
+    }
   }
 
   <canvas class="scenery" on.mount={@canvas = element}></canvas>

@@ -18,6 +18,9 @@ pub Aim is Json
 pub fn Aim.origin(self) -> Vector { polar(F64(@sun), orbit_radius) }
 pub fn Aim.heading(self) -> Vector { polar(F64(@sun) + 180.0 - F64(@tilt) / 10.0, 1.0) }
 
+// The sun's bearing as the player reads it, from -180 to 179, with the top of the orbit at 0.
+pub fn Aim.sun_from_top(self) -> Int { (@sun + 180) % 360 - 180 }
+
 pub fn Aim.nudged(self, sun: i16 = 0, tilt: i16 = 0) -> Aim {
   Aim { sun: (@sun + sun).floor_mod(360), tilt: (@tilt + tilt).clamp(-max_tilt, max_tilt) }
 }

@@ -1,0 +1,62 @@
+// How to play, and a hint for someone who's stuck.
+import icons { Icon }
+import widgets/dialog
+import widgets/shortcuts
+import ./controls { commands }
+import ./game
+import ./rules/judge { scores_for_stars }
+
+pub view Help() {
+  var is_open = false
+
+  <p class="gestures">"Drag the sun to move it."<br/>"Drag the sky to aim."</p>
+  <div class="tools">
+    <button class="ghost icon" aria-label="How to play" on.click={@is_open = true}>
+      <Icon name={icons.circle_question_mark}/>
+    </button>
+  </div>
+  if @is_open { <Instructions on.close={@is_open = false}/> }
+}
+
+view Instructions(on.close) {
+  <dialog.Dialog class="instructions light" aria-label="How to play" on.close={on.close()}>
+    <h2>"How to play"</h2>
+    <p>
+      "Send a pulse of white sunlight into the ring round the painter, so that it arrives as the "
+      "color she has mixed. Drag the sun to move it, and drag anywhere else in the sky to aim. "
+      "The dots show how the path begins."
+    </p>
+    <p>"Light only ever loses color on the way, and what it loses glows along its trail."</p>
+    <ul>
+      <li>
+        <strong>"Air"</strong>" takes the blue first, leaving yellow, orange and at last red."
+      </li>
+      <li><strong>"Dense air"</strong>" bends the path sharply, and can carry it a long way."</li>
+      <li><strong>"Dust"</strong>" dims every color about equally."</li>
+      <li><strong>"Lakes"</strong>" reflect the pulse, and soak up much of its red."</li>
+      <li><strong>"Ozone"</strong>" takes the green, leaving pink."</li>
+    </ul>
+    <p>
+      "A match of {scores_for_stars[0]}% earns a star and a place in her painting. "
+      "{scores_for_stars[1]}% earns two, and {scores_for_stars[2]}% three. "
+      "Press any of your swatches to go back to that aim."
+    </p>
+    <details>
+      <summary>"Keys"</summary>
+      <shortcuts.Sheet commands={commands}/>
+    </details>
+    <footer><button class="primary" on.click={on.close()}>"Got it"</button></footer>
+  </dialog.Dialog>
+}
+
+pub view Hint() {
+  if game.can_ask_for_hint {
+    <p class="hint">
+      <button class="link" on.click={game.ask_for_hint()}>"Ask her for a hint"</button>
+    </p>
+  } else if game.hint is some(hint) {
+    <p class="hint" role="status">
+      "She saw it with the sun at {hint.sun_from_top()}°. It's marked on the orbit."
+    </p>
+  }
+}
