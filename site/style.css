@@ -17,7 +17,7 @@ body { margin: 0; background: var(--space) }
 /* The sky fills the window, and the painter's studio runs down its side. */
 .game {
   display: grid;
-  grid-template: "sky studio" 100dvh / minmax(0, 1fr) 25rem;
+  grid-template: "sky studio" 100dvh / minmax(0, 1fr) clamp(20rem, 32vw, 25rem);
   background: radial-gradient(circle at 35% 50%, #141a40, var(--space) 60%);
 }
 
@@ -88,7 +88,9 @@ body { margin: 0; background: var(--space) }
 
 .round-title small { font: 0.85rem var(--font-sans); color: var(--faint-ink) }
 
-.easel { display: block; flex: none; width: 100%; max-width: 26rem; margin: auto auto 0; padding: 0; cursor: zoom-in }
+/* The painting takes whatever height the rest of the studio leaves. */
+.easel { display: grid; place-items: end center; flex: 1 0 7rem; padding: 0; container-type: size; cursor: zoom-in }
+.easel svg { width: min(100cqw, 156cqh); height: auto }
 
 dialog { background: var(--paper); color: var(--ink) }
 dialog h2 { font: 600 1.5rem/1.2 var(--font-heading) }
@@ -114,3 +116,25 @@ dialog footer { display: flex; flex-wrap: wrap; justify-content: flex-end; gap: 
 
 .instructions { width: min(34rem, 100vw - 2rem) }
 .instructions p { color: inherit }
+
+/* In a small sky, the things in its corners shrink so as to stay off the orbit. */
+@media (width < 64rem), (height < 38rem) {
+  :root { --stroke-height: 4rem }
+  .masthead { padding: 0.6rem 0.8rem }
+  .masthead h1 { font-size: 0.9rem }
+  .masthead em { font-size: 1.1rem }
+  .tools { margin: 0.3rem }
+  .gestures { display: none }
+  .studio { gap: 0.5rem; padding: 0.7rem 1rem }
+  .round-title { font-size: 1.25rem }
+}
+
+/* On an upright screen the studio goes below the sky, with what each attempt needs at its top. */
+@media (orientation: portrait) {
+  .game { grid-template: "sky" min(100vw + 2.5rem, 57dvh) "studio" auto / minmax(0, 1fr); min-height: 100dvh }
+  .masthead em { display: inline }
+  .studio { padding-inline: max(1rem, 50vw - 17rem); border-radius: 1rem 1rem 0 0; overflow: visible }
+  .rounds, .easel { order: 1 }
+  .actions { order: -1; margin: 0 0 0.3rem }
+  .easel { flex-basis: 14rem; margin-block: 0.5rem }
+}

@@ -12,3 +12,10 @@
 .wanted { height: 2px; inset-inline: -1px; margin-bottom: -1px; background: #fff; box-shadow: 0 0 2px #000 }
 
 figcaption { margin-top: 0.4rem; font-size: 0.75rem; line-height: 1.3; color: #b9bcd8 }
+
+@media (width < 64rem), (height < 38rem) {
+  .spectrum { margin: 0.6rem }
+  .bands { gap: 2px; height: 2.4rem }
+  .band { width: 0.4rem }
+  figcaption { display: none }
+}

@@ -1,0 +1,32 @@
+import test_tabs { css, wait }
+import ./helpers { attempt, open_game, readings }
+
+with test_tabs
+
+test "on a phone, the sky, both swatches and the button fit on one screen" {
+  tab = open_game()
+  (width, height) = each((390, 760), (360, 720))
+  tab.resize(width, height)
+  attempt(tab, 15, 0)
+  expect not tab.overflows_horizontally(css("html"))
+  (sky, button) = (tab.bounding_box("The sky"), tab.bounding_box("Send a pulse"))
+  expect button.y + button.height - sky.y < F64(height) - 30.0
+}
+
+test "the pointer still finds the sun once the window has changed shape" {
+  tab = open_game()
+  tab.resize(1600, 478, pixel_ratio: 2.0)
+  tab.type("Sun", "-90")
+  wait(400ms)
+
+  // The sky is now 1200 by 478, so the orbit's radius is 220 pixels.
+  tab.point_at("The sky", 380.0, 239.0)
+  tab.pointer_down()
+  tab.point_at("The sky", 700.0, 339.0)
+  expect readings(tab) == ["135°", "30.0°"]
+}
+
+test "random use breaks nothing" {
+  set_time_limit(120s)
+  open_game().run_random_steps(80)
+}
