@@ -104,11 +104,14 @@ view Light() {
   var canvas: HTMLCanvasElement? = none
 
   task repaint {
-    restart on @canvas, @camera, game.round, game.aim, game.step, game.trail
+    restart on @canvas, @camera, game.round, game.aim, game.step, game.inspected
 
     pen = fresh_pen(@canvas else return, @camera) else return
     if game.trail is some(flight) { beam.draw_flight(pen, flight, game.step) }
-    if not game.is_flying { guides.draw_guide(pen, game.prospect) }
+
+    // The dots would only hide the color of a trail that shows the same aim.
+    is_new_aim = game.inspected?.aim != game.aim
+    if is_new_aim and not game.is_flying { guides.draw_guide(pen, game.prospect) }
   }
 
   <canvas class="beam" on.mount={@canvas = element}></canvas>

@@ -61,7 +61,7 @@ fn draw_lost_light(pen: Pen, flight: Flight, from: Size, to: Size, age: F64) {
     pulse.position,
     30.0 + 14.0 * freshness,
     lost.hue(),
-    min(amount, 0.3) * (0.7 + 0.35 * freshness),
+    min(amount, 0.3) * (0.85 + 0.2 * freshness),
   )
   if freshness == 0.0 { return }
 
