@@ -5,12 +5,14 @@ import widgets/shortcuts
 import ./controls { commands }
 import ./game
 import ./rules/judge { scores_for_stars }
+import ./sound { SoundSwitch }
 
 pub view Help() {
   var is_open = false
 
   <p class="gestures">"Drag the sun to move it."<br/>"Drag the sky to aim."</p>
   <div class="tools">
+    <SoundSwitch/>
     <button class="ghost icon" aria-label="How to play" on.click={@is_open = true}>
       <Icon name={icons.circle_question_mark}/>
     </button>

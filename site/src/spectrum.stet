@@ -4,8 +4,8 @@ import ./paint/beam { band_color }
 import ./rules/light { Band, Light, darkness, full, white }
 
 // A pulse in the air, or else what arrived, or else the sunlight that's waiting to be sent.
-live shown = if game.is_flying and game.trail is some(flight) {
-  flight.path[flight.step_at(game.step)].light
+live shown = if game.light_in_flight is some(light) {
+  light
 } else if game.inspected is some(attempt) {
   attempt.arrival else darkness
 } else {
