@@ -1,5 +1,6 @@
 // Aim for That Orange: a game of sending a painter the color that she has mixed.
 import widgets/dialog
+import widgets/tooltips
 import ./card { Comparison, Stars, Swatches, Verdict }
 import ./controls { Controls, press_key }
 import ./gallery { Gallery }
@@ -33,20 +34,23 @@ view Page() {
       <Hint/>
       <Gallery/>
     </div>
+    <tooltips.Tooltips/>
   </main>
 }
 
 view RoundPicker() {
   <nav class="rounds" aria-label="Rounds">
     for round in Round.all {
+      stars = progress.stars(game.book, round)
       <button
         class="plain"
         aria-label="Round {round.number()}: {round.title}"
+        data-tip="{round.title}, {stars.with_noun("star", "stars")}"
         aria-current={if round == game.round { "step" } else { "false" }}
         on.click={game.open_round(round)}
       >
         <span class="dab" style.background-color="{round.target()}"></span>
-        <Stars count={progress.stars(game.book, round)}/>
+        <Stars count={stars}/>
       </button>
     }
   </nav>
