@@ -1,5 +1,7 @@
 import test_tabs { BrowserTab, css, wait }
-import ./helpers { aim_with_sliders, attempt, beam_at, open_game, readings, rgb, swatches }
+import ./helpers {
+  aim_with_sliders, attempt, beam_at, has_background, open_game, readings, rgb, swatches,
+}
 import ./rules/vector { Vector }
 
 with test_tabs
@@ -25,9 +27,7 @@ test "a miss is a black swatch, and doesn't take away the stars already won" {
   attempt(tab, -90, 0)
   expect swatches(tab) == ["100", "miss"] and paint(tab, "arrived") == "#000000ff"
   expect tab.has_text(css(".score"), "0%") and tab.count(css(".score .earned")) == 0
-  expect (tab.attribute(css(".swatches li:last-child span"), "style") else "").contains(
-    "rgb(0, 0, 0)"
-  )
+  expect has_background(tab, ".swatches li:last-child span", "rgb(0, 0, 0)")
   expect tab.count(css(".rounds button:first-child .earned")) == 3
   expect tab.count(css(".rounds .earned")) == 3
 }
@@ -116,4 +116,15 @@ test "the page opens at the round and the aim that were last tried" {
   expect readings(tab) == ["-50°", "0.0°"]
   tab.click("Round 5: Rose")
   expect readings(tab) == ["26°", "-32.8°"]
+}
+
+test "a poor match is shown in its own color, on the card and among the swatches" {
+  tab = open_game()
+  attempt(tab, 15, 0)
+
+  // Worked by hand, 0.54 of air leaves 96.7% of a screen's red, 83.4% of its green and 56.4% of its
+  // blue, which are levels 251, 235 and 198.
+  expect paint(tab, "arrived") == "#fbebc6ff" and paint(tab, "target") == "#f6cb79ff"
+  expect has_background(tab, ".swatches li span", "rgb(251, 235, 198)")
+  expect has_background(tab, ".rounds button:nth-child(2) .dab", "rgb(237, 141, 32)")
 }

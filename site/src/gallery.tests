@@ -23,6 +23,7 @@ test "a color goes into the painting once it has a star, and a better one replac
   expect fill(tab, "sun") == "#f6cb79ff"
   tab.click("Next color")
   expect tab.is_visible("Color 2 of 8") and swatches(tab) == []
+  expect tab.count(css(".lake.wanted")) == 1 and tab.count(css(".sun.wanted")) == 0
 }
 
 test "the whole game can be played through to the finished painting" {

@@ -47,3 +47,7 @@ pub fn attempt(tab: BrowserTab, sun: Int, tilt: Int) {
 
 // The words under each of the round's swatches.
 pub fn swatches(tab: BrowserTab) -> List<Text> { tab.texts(css(".swatches li")) }
+
+pub fn has_background(tab: BrowserTab, selector: Str, color: Str) -> Bool {
+  (tab.attribute(css(selector), "style") else "").contains(color)
+}

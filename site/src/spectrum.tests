@@ -19,6 +19,7 @@ test "the bars show the sunlight, then what arrived, and nothing for a miss" {
   attempt(tab, 15, 0)
   expect blue(tab) == "blue: 58% left, 20% in hers"
   expect (heights(tab)[1] / tab.bounding_box(css(".bands")).height).is_near(0.58, 0.01)
+  expect tab.attribute(css(".band:nth-child(2) .wanted"), "style") == "bottom: 20%;"
   attempt(tab, -90, 0)
   expect blue(tab) == "blue: 0% left, 20% in hers"
 }

@@ -1,5 +1,7 @@
 import test_tabs
-import ./helpers { aim_with_sliders, beam_at, open_game, point_at, readings, rgb, scenery_at }
+import ./helpers {
+  aim_with_sliders, attempt, beam_at, open_game, point_at, readings, rgb, scenery_at,
+}
 import ./rules/vector { Vector, polar }
 
 with test_tabs
@@ -60,4 +62,22 @@ test "the right button doesn't aim" {
   tab = open_game()
   tab.right_click("The sky")
   expect readings(tab) == ["-25°", "30.0°"]
+}
+
+test "the dots follow the new aim and not the last flight, and show only how it begins" {
+  tab = open_game()
+  attempt(tab, -90, 0)
+
+  // This aim clears the air altogether, so its dots lie on a straight line, 12 apart.
+  aim_with_sliders(tab, -90, 600)
+  sun = Vector { x: -440.0 }
+  expect beam_at(tab, sun + polar(30.0, 338.0)).a > 0
+  expect beam_at(tab, sun + polar(30.0, 350.0)).a == 0
+}
+
+test "the ring round the painter is as wide as her reach" {
+  tab = open_game()
+  painter = polar(15.0, 194.0)
+  expect scenery_at(tab, painter + Vector { x: 30.0, y: 1.5 }).r > 190
+  expect scenery_at(tab, painter + Vector { x: 35.0, y: 1.5 }).r < 150
 }

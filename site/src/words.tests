@@ -12,6 +12,8 @@ test "she asks for a color, and then says what each attempt needs" {
   expect said(tab) == "Too pale. It wants a longer path through the air."
   attempt(tab, -120, 385)
   expect said(tab) == "Too deep. It wants a shorter path through the air."
+  attempt(tab, -40, 304)
+  expect said(tab) == "Very close! It wants a longer path through the air."
   attempt(tab, -40, 290)
   expect said(tab) == "That's it exactly!"
 }
