@@ -132,7 +132,6 @@ dialog footer { display: flex; flex-wrap: wrap; justify-content: flex-end; gap: 
 /* On an upright screen the studio goes below the sky, with what each attempt needs at its top. */
 @media (orientation: portrait) {
   .game { grid-template: "sky" min(100vw + 2.5rem, 57dvh) "studio" auto / minmax(0, 1fr); min-height: 100dvh }
-  .masthead em { display: inline }
   .studio { padding-inline: max(1rem, 50vw - 17rem); border-radius: 1rem 1rem 0 0; overflow: visible }
   .rounds, .easel { order: 1 }
   .actions { order: -1; margin: 0 0 0.3rem }

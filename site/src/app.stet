@@ -33,8 +33,8 @@ view Page() {
       <Swatches/>
       <Hint/>
       <Gallery/>
+      <tooltips.Tooltips/>
     </div>
-    <tooltips.Tooltips/>
   </main>
 }
 

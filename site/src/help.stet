@@ -28,7 +28,10 @@ view Instructions(on.close) {
       "color she has mixed. Drag the sun to move it, and drag anywhere else in the sky to aim. "
       "The dots show how the path begins."
     </p>
-    <p>"Light only ever loses color on the way, and what it loses glows along its trail."</p>
+    <p>
+      "Light only ever loses color on the way, and what it loses glows along its trail. "
+      "The bars in the corner show what's left of each color, with a mark for how much hers has."
+    </p>
     <ul>
       <li>
         <strong>"Air"</strong>" takes the blue first, leaving yellow, orange and at last red."

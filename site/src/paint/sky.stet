@@ -66,7 +66,7 @@ pub fn label_haze(pen: Pen, camera: Camera, world: World) {
   }
 
   for veil in world.ozone_veils {
-    caption(pen, camera, "ozone", in_layer(veil, 0.0, 0.4), "#f8dcff")
+    caption(pen, camera, "ozone", in_layer(veil, -0.5, 0.0), "#f8dcff")
   }
 
   for cloud in world.dust_clouds { caption(pen, camera, "dust", cloud.center(), "#fbe9d0") }
