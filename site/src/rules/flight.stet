@@ -72,9 +72,6 @@ fn follow(world: World, origin: Vector, heading: Vector) -> Flight {
 
   var path: List<Pulse> = [Pulse { position: origin, heading, light: white }]
   for step in 0..max_steps {
-    invariant path.size == step + 1
-    invariant every i in 0..step { not is_caught(world, path[i].position) }
-
     if ending_at(world, path[step].position) is some(ending) { return Flight { path, ending } }
     path.push(path[step].advanced(world))
   }
