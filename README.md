@@ -28,11 +28,12 @@ The last step, from those amounts to a screen's levels, is only tested. The glow
 is the light that was lost, and it's brightened so that it can be seen.
 
 **The match is judged from the light that actually arrives, by the same measure in every round.**
-It's proved that a flight is a hit exactly when it comes within the painter's reach, that what
-arrives is the light at the end of its path, and that the swatch is the color of that light. It's
-proved that every swatch's score is one function of its color and her color, and of nothing else.
-That function is the distance in Oklab. Its arithmetic is only tested, and so is the page's handing
-the sketchbook the flight that it shows.
+It's proved that a flight is a hit exactly when one of its steps is within the painter's reach, that
+what arrives is the light at the end of its path, and that the swatch is the color of that light.
+It's proved that every swatch's score is one function of its color and her color, and of nothing
+else. That function is the distance in Oklab. The arithmetic of that distance, of her reach and of
+turning light into a color is only tested, and so is the page's handing the sketchbook the flight
+that it shows.
 
 **Each attempt adds exactly one swatch, which is black for a miss.** It's proved that recording an
 attempt adds one swatch to the end of its round, changes no other, and makes it black for a miss.
@@ -42,7 +43,8 @@ and shown when it lands. A browser has no lock on its storage, so two tabs that 
 milliseconds of each other could still lose one.
 
 It's also proved that a part of the painting is colored exactly when its round has a swatch of 85% or
-more, and then with such a swatch's color, and that starting over needs a yes from the player.
+more, and then with such a swatch's color, and that starting over needs a yes from the player. That
+last proof rests on Stet's experimental model of a page.
 
 These are only tested:
 
