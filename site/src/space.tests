@@ -1,0 +1,114 @@
+import test_tabs { BrowserTab, becomes_true, css, role, wait }
+import ./helpers { open_game, readings, swatches }
+
+with test_tabs
+
+fn is_flying(tab: BrowserTab) -> Bool { tab.is_visible("Hurry it along") }
+
+fn is_in_dialog(tab: BrowserTab) -> Bool { tab.is_visible(role(:dialog)) }
+
+fn let_it_land(tab: BrowserTab) { expect becomes_true(20s, () => not is_flying(tab)) }
+
+fn press_space_and_wait(tab: BrowserTab) {
+  tab.press("space")
+  let_it_land(tab)
+}
+
+fn tab_to(tab: BrowserTab, target: Str) {
+  for _ in 0..30 {
+    tab.press("tab")
+    if tab.is_focused(target) { return }
+  }
+
+  panic("Tab never reaches {target}")
+}
+
+test "Space sends a new aim after a click on a swatch" {
+  tab = open_game()
+  tab.click("Send a pulse")
+  let_it_land(tab)
+  tab.click("Attempt 1: 72%")
+  tab.press("shift+left")
+  press_space_and_wait(tab)
+  expect swatches(tab) == ["72", "86"] and readings(tab) == ["-35°", "30.0°"]
+}
+
+test "Space sends in the round whose dab was clicked" {
+  tab = open_game()
+  tab.click("Round 2: That orange")
+  tab.press("left")
+  press_space_and_wait(tab)
+  expect swatches(tab) == ["miss"] and readings(tab) == ["-51°", "0.0°"]
+  tab.click("Round 1: Honey")
+  expect swatches(tab) == []
+}
+
+test "Space doesn't press a plus that was clicked" {
+  tab = open_game()
+  tab.click("Increase Tilt")
+  press_space_and_wait(tab)
+  expect swatches(tab) == ["72"] and readings(tab) == ["-25°", "30.1°"]
+}
+
+test "Space sends once instructions that a click opened have closed" {
+  tab = open_game()
+  tab.click("How to play")
+  expect is_in_dialog(tab)
+  if each(true, false) { tab.click("Got it") } else { tab.press("escape") }
+  press_space_and_wait(tab)
+  expect not is_in_dialog(tab) and swatches(tab) == ["72"]
+}
+
+test "the Space that closes the painting sends nothing, and the next one sends" {
+  tab = open_game()
+  tab.click("Look at her painting")
+  expect is_in_dialog(tab)
+  press_space_and_wait(tab)
+  expect not is_in_dialog(tab) and swatches(tab) == []
+  press_space_and_wait(tab)
+  expect not is_in_dialog(tab) and swatches(tab) == ["72"]
+}
+
+test "a button that Tab reached keeps Space until an arrow aims, and keeps Enter after that" {
+  tab = open_game()
+  tab_to(tab, "Increase Sun")
+  press_space_and_wait(tab)
+  expect swatches(tab) == [] and readings(tab) == ["-24°", "30.0°"]
+  for _ in 0..2 { tab.press("left") }
+  press_space_and_wait(tab)
+  expect swatches(tab) == ["73"] and readings(tab) == ["-26°", "30.0°"]
+  tab.press("enter")
+  let_it_land(tab)
+  expect swatches(tab) == ["73"] and readings(tab) == ["-25°", "30.0°"]
+  tab.press("tab")
+  expect tab.is_focused("Decrease Tilt")
+}
+
+test "Space that's held after a click sends one pulse, and neither hurries it nor presses" {
+  tab = open_game()
+  tab.click("Sound")
+  tab.key_down("space")
+  for tick in 1..=6 {
+    wait(400ms)
+    tab.key_repeat("space")
+
+    // This flight takes 1.8 seconds, or 0.3 if it's hurried.
+    if tick <= 4 { expect is_flying(tab) }
+  }
+
+  expect not is_flying(tab)
+  tab.key_up("space")
+  let_it_land(tab)
+  expect swatches(tab) == ["72"] and tab.attribute("Sound", "aria-pressed") == "true"
+}
+
+test "Space after a click on Send sends one pulse at its usual pace" {
+  tab = open_game()
+  tab.click("Send a pulse")
+  let_it_land(tab)
+  tab.press("space")
+  wait(1600ms)
+  expect is_flying(tab)
+  let_it_land(tab)
+  expect swatches(tab) == ["72", "72"]
+}
