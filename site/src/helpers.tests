@@ -3,8 +3,8 @@ import test_tabs { BrowserTab, TestColor, becomes_true, css, open_tab, wait }
 import ./rules/vector { Vector }
 
 // At this size the sky is 956 pixels square, so a pixel is one unit of the world.
-pub fn open_game() -> BrowserTab {
-  tab = open_tab("/")
+pub fn open_game(browser: Str = "tab") -> BrowserTab {
+  tab = open_tab("/", browser: browser)
   tab.resize(1356, 956)
   tab.set_frame_rate(5)
   wait(400ms)
