@@ -12,6 +12,11 @@ your best match for each goes into her painting of a sunset.
   painting, 93% earns two and 98% three. Press an earlier swatch to go back to its aim. After three
   tries at a color she offers a hint.
 
+Space presses a button only if you reached it by the keyboard, and haven't clicked, tapped or aimed
+with an arrow key since. Otherwise it sends, and Enter and Tab still work from that button. While a
+dialog is open, Space works the dialog's controls and sends nothing. Closing a dialog doesn't count
+as reaching the button that opened it. One press of Space does one thing, however long it's held.
+
 Swatches are saved in the browser. The page is written in Stet, whose pages are experimental, and it
 has only been tried in Chromium.
 
@@ -50,6 +55,8 @@ These are only tested:
 
 - The physics, against the laws of refraction and reflection, and against sums worked by hand.
 - That every color can be matched at 100%, and that a slightly unsteady hand still earns a star.
+- Whether Space sends or presses, after a click or a tap on each button of the main screen, and in
+  random mixes of clicks and keys. Sending with it never changes the aim or the round.
 - The painter's advice, the gestures and keys, and what the canvas, the card and the bars show.
 
 The sound is only tested to turn on without an error. Nobody has listened to it.
@@ -68,7 +75,8 @@ The sound is only tested to turn on without an error. Nobody has listened to it.
 - `site/src/rules/` has the light, the world, the flight, the judging and the sketchbook, with
   their claims. It has no vars or views.
 - `site/src/paint/` draws on the canvas.
-- `site/src/game.stet` holds the state, and the other files beside it are the views.
+- `site/src/game.stet` holds the state, `space.stet` decides what each press of Space is for, and
+  the other files beside them are the views.
 - `saved/` records the layout of what's kept in the browser. `stet accept` updates it.
 
 The page uses Stet's look, icons, dialog, tooltips and shortcuts. It leaves out extra/gestures, which

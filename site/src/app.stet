@@ -8,6 +8,7 @@ import ./game
 import ./help { Help, Hint }
 import ./rules/progress
 import ./rules/rounds { Round }
+import ./space
 import ./spectrum { Spectrum }
 import ./stage { Stage }
 
@@ -15,7 +16,7 @@ import ./stage { Stage }
 claim before game.start_over() { dialog.confirm returned true }
 
 view Page() {
-  <main class="game dark" on.keydown={press_key(event)}>
+  <main class="game dark" on.mount={space.listen()} on.keydown={press_key(event)}>
     <header class="masthead">
       <h1>"Aim for " <em>"That Orange"</em></h1>
     </header>

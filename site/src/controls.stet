@@ -1,10 +1,10 @@
 // The sliders and keys that aim, for those who can't drag or want to be exact.
-import browser
 import icons { Icon }
 import widgets/shortcuts { Command }
 import ./gallery { Onward }
 import ./game
 import ./rules/aim { Aim, Tilt, max_tilt }
+import ./space
 
 pub type Order = send | sun(i16) | tilt(i16)
 
@@ -23,14 +23,18 @@ pub const commands: List<Command<Order>> = [
 var listener = shortcuts.Listener()
 
 pub fn press_key(event: KeyEvent) {
-  // Space has to go on pressing whichever button has the focus.
-  if event.key == " " and document.active_element?.as<HTMLButtonElement>() is not none { return }
+  if event.key == " " and not space.is_for_game { return }
 
   match @listener.press(event, commands) else return {
     :send => if not event.repeat { game.send_or_hurry() }
-    :sun(degrees) => game.nudge(sun: degrees)
-    :tilt(tenths) => game.nudge(tilt: tenths)
+    :sun(degrees) => aim_by_key(sun: degrees)
+    :tilt(tenths) => aim_by_key(tilt: tenths)
   }
+}
+
+fn aim_by_key(sun: i16 = 0, tilt: i16 = 0) {
+  game.nudge(sun: sun, tilt: tilt)
+  space.give_to_game()
 }
 
 pub view Controls() {

@@ -112,3 +112,128 @@ test "Space after a click on Send sends one pulse at its usual pace" {
   let_it_land(tab)
   expect swatches(tab) == ["72", "72"]
 }
+
+test "Tab gives Space to the next button after a click or an arrow" {
+  tab = open_game()
+  if each(true, false) {
+    tab.click("Increase Sun")
+  } else {
+    tab_to(tab, "Increase Sun")
+    tab.press("right")
+  }
+
+  tab.press("tab")
+  press_space_and_wait(tab)
+  expect swatches(tab) == [] and readings(tab) == ["-24°", "29.9°"]
+}
+
+test "a button that was clicked takes Space again once the keyboard has come back to it" {
+  tab = open_game()
+  tab.click("Look at her painting")
+  tab.press("escape")
+
+  // It's the last button, so Tab leaves the page.
+  for key in ["tab", "shift+tab", "space"] { tab.press(key) }
+  expect is_in_dialog(tab) and not is_flying(tab)
+}
+
+test "a button that a screen reader moves to takes Space, even after a click" {
+  tab = open_game()
+  tab.click("Increase Tilt")
+  tab.press_in("Increase Sun", "space")
+  expect not is_flying(tab) and readings(tab) == ["-24°", "30.1°"]
+}
+
+test "Space sends after a click on the button that Tab had reached" {
+  tab = open_game()
+  tab_to(tab, "Increase Tilt")
+  tab.click("Increase Tilt")
+  press_space_and_wait(tab)
+  expect swatches(tab) == ["72"] and readings(tab) == ["-25°", "30.1°"]
+}
+
+test "Space with Shift still held doesn't press a button that was clicked" {
+  tab = open_game()
+  tab.click("Increase Tilt")
+  tab.press("shift+space")
+  expect not is_flying(tab) and readings(tab) == ["-25°", "30.1°"]
+}
+
+type Way = mouse | keyboard
+
+test "a dialog's button keeps Space only if the keyboard alone opened it and closed it" {
+  tab = open_game()
+  (opened_by, closed_by) = (each(Way.all), each(Way.all))
+  if opened_by == :mouse {
+    tab.click("How to play")
+  } else {
+    tab_to(tab, "How to play")
+    tab.press("space")
+  }
+
+  tab_to(tab, "Got it")
+  if closed_by == :mouse { tab.click("Got it") } else { tab.press("space") }
+  expect not is_in_dialog(tab) and not is_flying(tab)
+  tab.press("space")
+  is_keyboard_alone = opened_by == :keyboard and closed_by == :keyboard
+  expect is_in_dialog(tab) == is_keyboard_alone and is_flying(tab) != is_keyboard_alone
+}
+
+test "Space sends once the keyboard has started a new painting, in a dialog that a click opened" {
+  tab = open_game()
+  tab.click("Look at her painting")
+  for target in ["Start a new painting", "Start over"] {
+    tab_to(tab, target)
+    press_space_and_wait(tab)
+  }
+
+  expect not is_in_dialog(tab) and swatches(tab) == []
+  press_space_and_wait(tab)
+  expect not is_in_dialog(tab) and swatches(tab) == ["72"]
+}
+
+test "Space that goes down in a dialog does nothing more once the dialog has closed" {
+  tab = open_game()
+  if each(Way.all) == :mouse {
+    tab.click("Look at her painting")
+  } else {
+    tab_to(tab, "Look at her painting")
+    tab.press("enter")
+  }
+
+  tab.key_down("space")
+  tab.press("escape")
+  tab.key_repeat("space")
+  tab.key_up("space")
+  expect not is_in_dialog(tab) and not is_flying(tab)
+}
+
+test "Space that sent a pulse presses nothing in a dialog that opens while it's held" {
+  tab = open_game()
+  tab.key_down("space")
+  tab.click("Look at her painting")
+  tab.key_repeat("space")
+  tab.key_up("space")
+  expect is_in_dialog(tab)
+}
+
+test "Space that sent a pulse doesn't press a button that the mouse is down on" {
+  tab = open_game()
+  tab.key_down("space")
+  tab.hover("Increase Tilt")
+  tab.pointer_down()
+  tab.key_up("space")
+  tab.pointer_up()
+  let_it_land(tab)
+  expect swatches(tab) == ["72"] and readings(tab) == ["-25°", "30.1°"]
+}
+
+test "Space that goes down on a button sends nothing, even if an arrow aims while it's held" {
+  tab = open_game()
+  tab_to(tab, "Increase Tilt")
+  tab.key_down("space")
+  tab.press("left")
+  tab.key_repeat("space")
+  tab.key_up("space")
+  expect not is_flying(tab) and readings(tab) == ["-26°", "30.1°"]
+}
