@@ -49,7 +49,8 @@ fn key_down(event: KeyboardEvent) {
     @is_for_game = not is_dialog_open() and not (is_on_button and @is_reached_by_keys)
   }
 
-  // A repeat would begin a new press, on whatever has the focus by then.
+  // A repeat would begin a new press, on whatever has the focus by then. And a button mustn't be
+  // pushed down by a press that's the game's, since `key_up` won't let the browser release it.
   if event.repeat or (@is_for_game and is_on_button) { event.prevent_default() }
 }
 
