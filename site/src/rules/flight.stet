@@ -61,17 +61,27 @@ pub fn Flight.lost_between(self, from: Size, to: Size) -> Light {
   lost
 }
 
-pub fn fly(world: World, aim: Aim) -> Flight { follow(world, aim.origin(), aim.heading()) }
+pub fn fly(world: World, aim: Aim) -> Flight {
+  claim terminates
+  claim leaves(result, aim.origin(), aim.heading())
+  claim goes_step_by_step(world, result.path)
+  claim hits_exactly_within_reach(world, result)
+  claim misses_fairly(world, result)
+
+  follow(world, aim.origin(), aim.heading())
+}
 
 fn follow(world: World, origin: Vector, heading: Vector) -> Flight {
   claim terminates
-
-  // It's a hit exactly when the path ends within her reach, and it never passes her by.
-  claim (result.ending == :painter) == is_caught(world, result.end().position)
-  claim every i in 0..result.path.size - 1 { not is_caught(world, result.path[i].position) }
+  claim leaves(result, origin, heading)
+  claim goes_step_by_step(world, result.path)
+  claim hits_exactly_within_reach(world, result)
+  claim misses_fairly(world, result)
 
   var path: List<Pulse> = [Pulse { position: origin, heading, light: white }]
   for step in 0..max_steps {
+    invariant goes_step_by_step(world, path)
+
     if ending_at(world, path[step].position) is some(ending) { return Flight { path, ending } }
     path.push(path[step].advanced(world))
   }
@@ -79,11 +89,73 @@ fn follow(world: World, origin: Vector, heading: Vector) -> Flight {
   Flight { path, ending: ending_at(world, path[max_steps].position) else :spent }
 }
 
+spec fn leaves(flight: Flight, origin: Vector, heading: Vector) -> Bool {
+  identical(flight.path[0].position, origin) and identical(flight.path[0].heading, heading)
+}
+
+spec fn goes_step_by_step(world: World, path: [Pulse]) -> Bool {
+  every i in 1..path.size { follows(world, path[i - 1], path[i]) }
+}
+
+spec fn follows(world: World, earlier: Pulse, later: Pulse) -> Bool {
+  opaque
+  identical(later, earlier.advanced(world))
+}
+
+// It's a hit exactly when the path ends within her reach, and it never passes her by.
+spec fn hits_exactly_within_reach(world: World, flight: Flight) -> Bool {
+  (flight.ending == :painter) == is_within_reach(world, flight.end().position)
+    and every i in 0..flight.path.size - 1 { not is_within_reach(world, flight.path[i].position) }
+}
+
+// No pulse goes on through the ground, and none that's still flying is given up before its time.
+spec fn misses_fairly(world: World, flight: Flight) -> Bool {
+  steps = flight.path.size - 1
+  has_reason = match flight.ending {
+    :painter => true
+    :ground => is_grounded(world, flight.end().position)
+    :space => has_escaped(flight.end().position)
+    :spent => steps == 1200
+  }
+
+  has_reason and steps <= 1200
+    and every i in 0..steps { not is_grounded(world, flight.path[i].position) }
+}
+
+// This has its own arithmetic and its own number, so that one slip can't change both it and
+// `is_caught`.
+spec fn is_within_reach(world: World, position: Vector) -> Bool {
+  opaque
+  (across, down) = (world.painter().x - position.x, world.painter().y - position.y)
+  (across * across + down * down).sqrt() <= 30.0
+}
+
+spec fn is_grounded(world: World, position: Vector) -> Bool {
+  opaque
+  world.is_underground(position)
+}
+
+spec fn has_escaped(position: Vector) -> Bool {
+  opaque
+  position.length() > 480.0
+}
+
 fn is_caught(world: World, position: Vector) -> Bool {
+  claim result == is_within_reach(world, position)
+
   position.distance_to(world.painter()) <= painter_reach
 }
 
 fn ending_at(world: World, position: Vector) -> Ending? {
+  claim (result == some(:painter)) == is_within_reach(world, position)
+  claim match result {
+    some(:painter) => true
+    some(:ground) => is_grounded(world, position)
+    some(:space) => has_escaped(position)
+    some(:spent) => false
+    none => not is_grounded(world, position)
+  }
+
   if is_caught(world, position) { return :painter }
   if world.is_underground(position) { return :ground }
   if position.length() > orbit_radius + 40.0 { return :space }

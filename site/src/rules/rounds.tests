@@ -29,3 +29,14 @@ test "any aim in any round ends properly" (round: Round, aim: Aim) {
     pulse => not round.world.is_underground(pulse.position)
   )
 }
+
+// A long step could carry a pulse across her reach or through a hill, and no claim would see it.
+test "a pulse neither jumps nor stalls, even where it bounces" (round: Round, aim: Aim) {
+  for tried in [aim, solution(round)] {
+    path = fly(round.world, tried).path
+    for i in 1..path.size {
+      expect 0.0 < path[i].position.distance_to(path[i - 1].position) < 2.01
+      expect path[i].heading.length().is_near(1.0, 1e-9)
+    }
+  }
+}
