@@ -110,11 +110,8 @@ pub fn send_or_hurry() {
 }
 
 fn send() {
-  (sent_in, sent_at, flight) = (@round, @aim, @prospect)
-  attempts_before = @saved.change(it => {
-    it.record(sent_in, sent_at, flight)
-    it.attempts.size - 1
-  })
+  (sent_in, sent_at) = (@round, @aim)
+  (attempts_before, flight) = @saved.change(it => (it.attempts.size, it.record(sent_in, sent_at)))
 
   @launch = Launch { flight, attempts_before }
 

@@ -6,8 +6,6 @@ import random
 import test_tabs { BrowserTab, css, role, wait }
 import ./helpers { open_game }
 import ./rules/aim { Aim }
-import ./rules/flight { fly }
-import ./rules/rounds { Round }
 import ./rules/sketchbook { Sketchbook }
 
 with test_tabs
@@ -38,7 +36,7 @@ fn Twins.new() -> Twins {
 fn Twins.start_afresh(edit self) {
   aim = Aim { sun: 322, tilt: 322 }
   var book = Sketchbook()
-  for _ in 0..3 { book.record(:honey, aim, fly(Round.honey.world, aim)) }
+  for _ in 0..3 { book.record(:honey, aim) }
 
   @is_tabbing = false
   for tab in [@player, @twin] {

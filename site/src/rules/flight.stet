@@ -118,7 +118,8 @@ spec fn misses_fairly(world: World, flight: Flight) -> Bool {
     :spent => steps == 1200
   }
 
-  has_reason and steps <= 1200
+  has_reason
+    and steps <= 1200
     and every i in 0..steps { not is_grounded(world, flight.path[i].position) }
 }
 

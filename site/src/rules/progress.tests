@@ -1,21 +1,16 @@
 import ./aim { Aim }
-import ./flight { fly }
 import ./rounds { Round, solution }
 import ./sketchbook { Sketchbook }
 
 fn solved(rounds: [Round]) -> Sketchbook {
   var book = Sketchbook()
-  for round in rounds {
-    book.record(round, solution(round), fly(round.world, solution(round)))
-  }
-
+  for round in rounds { book.record(round, solution(round)) }
   book
 }
 
 test "a poor match leaves its part bare" {
   var book = Sketchbook()
-  overhead = Aim { sun: 15, tilt: 0 }
-  book.record(:honey, overhead, fly(Round.honey.world, overhead))
+  book.record(:honey, Aim { sun: 15, tilt: 0 })
   expect book.best(:honey)?.is_miss == false
   expect paint(book, :honey) is none and total_stars(book) == 0
 }

@@ -2,7 +2,7 @@
 // are judged afresh by the same measure.
 import json { Json }
 import ./aim { Aim }
-import ./flight { Flight }
+import ./flight { Flight, fly }
 import ./judge { Swatch, black, judge, likeness }
 import ./light { Light }
 import ./rounds { Round }
@@ -40,12 +40,19 @@ pub fn Sketchbook.best(self, round: Round) -> Swatch? {
   @swatches(round).min_by(swatch => -swatch.score)
 }
 
-pub fn Sketchbook.record(edit self, round: Round, aim: Aim, flight: Flight) {
+// This flies the pulse itself, so that an attempt can't be given the light of another aim or round.
+// It returns that flight, to be played back.
+pub fn Sketchbook.record(edit self, round: Round, aim: Aim) -> ignorable Flight {
+  claim identical(result, fly(round.world, aim))
+  claim @attempts == old @attempts + [Attempt { round, aim, arrival: result.arrival() }]
+
   // The round gains exactly one swatch, judged from what arrived, and the others gain none.
-  claim @swatches(round) == old @swatches(round) + [judge(flight.arrival(), round.target())]
+  claim @swatches(round) == old @swatches(round) + [judge(result.arrival(), round.target())]
   claim every other: Round { other == round or @swatches(other) == old @swatches(other) }
 
+  flight = fly(round.world, aim)
   @attempts.push(Attempt { round, aim, arrival: flight.arrival() })
+  flight
 }
 
 // The sketchbook as it was when it held only this many attempts.

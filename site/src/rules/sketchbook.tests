@@ -1,15 +1,10 @@
 import colors
 import json
 import ./aim { Aim }
-import ./flight { fly }
 import ./rounds { Round, solution }
 
 const into_space = Aim { sun: 0, tilt: 600 }
 const from_overhead = Aim { sun: 15, tilt: 0 }
-
-fn Sketchbook.attempt(edit self, round: Round, aim: Aim) {
-  @record(round, aim, fly(round.world, aim))
-}
 
 test "a new sketchbook has no swatches" {
   expect Sketchbook().swatches(:honey) == [] and Sketchbook().best(:honey) is none
@@ -17,10 +12,10 @@ test "a new sketchbook has no swatches" {
 
 test "swatches stay in order under their own round, and a miss is black" {
   var book = Sketchbook()
-  book.attempt(:honey, solution(:honey))
-  book.attempt(:rose, solution(:rose))
-  book.attempt(:honey, into_space)
-  book.attempt(:honey, into_space)
+  book.record(:honey, solution(:honey))
+  book.record(:rose, solution(:rose))
+  book.record(:honey, into_space)
+  book.record(:honey, into_space)
   expect book.swatches(:honey).map(swatch => swatch.score) == [100, 0, 0]
   expect book.swatches(:honey)[1].color == colors.rgb(0, 0, 0)
   expect book.swatches(:rose).size == 1
@@ -29,7 +24,7 @@ test "swatches stay in order under their own round, and a miss is black" {
 
 test "a worse attempt never replaces the best one" {
   var book = Sketchbook()
-  for aim in [from_overhead, solution(:honey), into_space] { book.attempt(:honey, aim) }
+  for aim in [from_overhead, solution(:honey), into_space] { book.record(:honey, aim) }
   expect book.best(:honey) == book.swatches(:honey)[1]
 }
 
