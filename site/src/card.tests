@@ -21,6 +21,23 @@ test "the light that arrives is brushed beside her color, once it has landed" {
   expect tab.attribute(css(".score .stars"), "aria-label") == "3 stars"
 }
 
+test "a pulse in the air hides no earlier swatch or star, and gives away none of its own" {
+  tab = open_game()
+  tab.click("Round 5: Rose")
+  attempt(tab, 26, -328)
+  tab.click("Round 1: Honey")
+  attempt(tab, -38, 322)
+  aim_with_sliders(tab, -40, 290)
+  tab.click("Send a pulse")
+  wait(1s)
+  expect tab.is_visible("On its way…") and swatches(tab) == ["85"]
+  expect tab.count(css(".rounds .earned")) == 4
+  expect tab.attribute(css(".easel .sun"), "fill") != paint(tab, "target")
+  wait(3s)
+  expect swatches(tab) == ["85", "100"] and tab.count(css(".rounds .earned")) == 6
+  expect tab.attribute(css(".easel .sun"), "fill") == paint(tab, "target")
+}
+
 test "a miss is a black swatch, and doesn't take away the stars already won" {
   tab = open_game()
   attempt(tab, -40, 290)

@@ -4,7 +4,14 @@ import ./judge { likeness, stars_for }
 import ./rounds { Round }
 import ./sketchbook { Sketchbook }
 
-pub fn stars(book: Sketchbook, round: Round) -> Int { stars_for(book.best(round)?.score else 0) }
+pub fn stars(book: Sketchbook, round: Round) -> Int {
+  claim 0 <= result <= 3
+  claim (result >= 1) == book.swatches(round).any(swatch => swatch.score >= 85)
+  claim (result >= 2) == book.swatches(round).any(swatch => swatch.score >= 93)
+  claim (result == 3) == book.swatches(round).any(swatch => swatch.score >= 98)
+
+  stars_for(book.best(round)?.score else 0)
+}
 
 pub fn total_stars(book: Sketchbook) -> Int { Round.all.sum(round => stars(book, round)) }
 

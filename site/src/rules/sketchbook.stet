@@ -22,6 +22,12 @@ pub fn Sketchbook.attempts_at(self, round: Round) -> List<Attempt> {
 }
 
 pub fn Sketchbook.swatches(self, round: Round) -> List<Swatch> {
+  // There's one swatch for each of the round's attempts, in the order that they were made.
+  claim result.size == @attempts.count(attempt => attempt.round == round)
+  claim every i, attempt in @attempts.filter(attempt => attempt.round == round) {
+    result[i] == judge(attempt.arrival, round.target())
+  }
+
   claim every swatch in result { swatch.score == likeness(swatch.color, round.target()) }
   claim every swatch in result {
     if swatch.is_miss { swatch.color == black }
@@ -57,5 +63,16 @@ pub fn Sketchbook.record(edit self, round: Round, aim: Aim) -> ignorable Flight 
 
 // The sketchbook as it was when it held only this many attempts.
 pub fn Sketchbook.as_of(self, count: Size) -> Sketchbook {
+  claim never panics
+  claim result.attempts.size == min(count, @attempts.size)
+  claim every i, attempt in result.attempts { attempt == @attempts[i] }
+
   Sketchbook { attempts: @attempts[..min(count, @attempts.size)] }
+}
+
+// A pulse in the air gives nothing away and takes nothing away. The page shows just the swatches
+// and stars that it had before, whatever another tab has added since.
+pub proof fn hides_only_later_attempts(earlier: Sketchbook, now: Sketchbook, added: [Attempt]) {
+  require now.attempts == earlier.attempts + added
+  claim now.as_of(earlier.attempts.size) == earlier
 }
