@@ -8,12 +8,19 @@ import ./game
 import ./help { Help, Hint }
 import ./rules/progress
 import ./rules/rounds { Round }
+import ./rules/sketchbook { Sketchbook }
 import ./space
 import ./spectrum { Spectrum }
 import ./stage { Stage }
 
 // Swatches are only ever erased once the player has agreed to it.
 claim before game.start_over() { dialog.confirm returned true }
+
+// No pulse is played back unless it was recorded, and only the Send button and Space record one.
+claim before game.play_back(_) { Sketchbook.record returned _ }
+claim never uses Sketchbook.record except [game.save_and_launch]
+claim never uses game.save_and_launch except [game.send_or_hurry]
+claim never uses game.send_or_hurry except [controls.SendButton, press_key]
 
 view Page() {
   <main class="game dark" on.mount={space.listen()} on.keydown={press_key(event)}>

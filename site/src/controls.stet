@@ -25,12 +25,15 @@ var listener = shortcuts.Listener()
 pub fn press_key(event: KeyEvent) {
   if event.key == " " and not space.is_for_game { return }
 
-  match @listener.press(event, commands) else return {
+  match order_for(event) else return {
     :send => if not event.repeat { game.send_or_hurry() }
     :sun(degrees) => aim_by_key(sun: degrees)
     :tilt(tenths) => aim_by_key(tilt: tenths)
   }
 }
+
+// This stands apart so that the proofs about sending needn't follow how keys are matched.
+fn order_for(event: KeyEvent) -> Order? { @listener.press(event, commands) }
 
 fn aim_by_key(sun: i16 = 0, tilt: i16 = 0) {
   game.nudge(sun: sun, tilt: tilt)
@@ -58,16 +61,20 @@ pub view Controls() {
       on.slide={game.set_aim(Aim { ..game.aim, tilt: Tilt(value) })}
     />
     <div class="actions">
-      <button class="primary send" on.click={game.send_or_hurry()}>
-        if game.is_flying {
-          <Icon name={icons.fast_forward}/>"Hurry it along"
-        } else {
-          <Icon name={icons.sun}/>"Send a pulse"
-        }
-      </button>
+      <SendButton/>
       <Onward/>
     </div>
   </section>
+}
+
+view SendButton() {
+  <button class="primary send" on.click={game.send_or_hurry()}>
+    if game.is_flying {
+      <Icon name={icons.fast_forward}/>"Hurry it along"
+    } else {
+      <Icon name={icons.sun}/>"Send a pulse"
+    }
+  </button>
 }
 
 view Dial(

@@ -2,7 +2,8 @@
 import storage
 import ./paint/beam { afterglow }
 import ./rules/aim { Aim }
-import ./rules/flight { Flight, fly }
+import ./rules/flight { fly }
+import ./rules/launch { Launch }
 import ./rules/progress
 import ./rules/rounds { Round, opening_aim, solution }
 import ./rules/sketchbook { Sketchbook }
@@ -11,9 +12,6 @@ const steps_a_second = 85.0
 const hurried_pace = 6.0
 const old_trails_shown = 4
 const attempts_before_hint = 3
-
-// A pulse that's in the air. Its attempt is already saved, so nothing can stop it from counting.
-data Launch { flight: Flight, attempts_before: Size, is_hurried: Bool = false }
 
 live saved = storage.slot("sketchbook", Sketchbook())
 
@@ -36,7 +34,7 @@ pub live light_in_flight = @launch.map(it => it.flight.path[it.flight.step_at(@s
 
 // The sketchbook as the player may see it, which leaves out a pulse that hasn't landed.
 pub live book = if @launch is some(launch) {
-  @saved.value.as_of(launch.attempts_before)
+  launch.hidden_from(@saved.value)
 } else {
   @saved.value
 }
@@ -106,19 +104,39 @@ pub fn nudge(sun: i16 = 0, tilt: i16 = 0) { @aim = @aim.nudged(sun: sun, tilt: t
 
 // Only one pulse flies at a time, so asking for another hurries the one that's in the air.
 pub fn send_or_hurry() {
+  claim old @launch is not none or save_and_launch called
+
   if edit @launch is some(launch) { launch.is_hurried = true } else { send() }
 }
 
 fn send() {
-  (sent_in, sent_at) = (@round, @aim)
-  (attempts_before, flight) = @saved.change(it => (it.attempts.size, it.record(sent_in, sent_at)))
+  proved require @launch is none
 
-  @launch = Launch { flight, attempts_before }
+  last_step = save_and_launch()
 
   // The card will show this attempt, even if another tab adds a later one before it lands.
   @chosen = @attempts.size
   @step = 0.0
-  play_back(F64(flight.path.size - 1))
+  play_back(F64(last_step))
+}
+
+// Returns the flight's last step.
+fn save_and_launch() -> Size {
+  // This needs an empty sky and leaves a pulse in it, so it can't be called twice for one pulse.
+  proved require @launch is none
+  claim @launch is some(sent) and identical(sent.flight, fly(old @round.world, old @aim))
+  claim Sketchbook.record(_, old @round, old @aim) returned _
+
+  (sent_in, sent_at) = (@round, @aim)
+  sent = @saved.change((edit newest) => {
+    // This runs again, on the other tab's sketchbook, if one saves meanwhile. Just one run is kept.
+    claim Sketchbook.record.calls.size == 1
+
+    Launch(edit newest, sent_in, sent_at)
+  })
+
+  @launch = sent
+  sent.flight.path.size - 1
 }
 
 action play_back(last_step: F64) {

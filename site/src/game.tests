@@ -1,5 +1,9 @@
-import test_tabs { wait }
+import json
+import test_tabs { BrowserTab, wait }
 import ./helpers { aim_with_sliders, attempt, beam_at, open_game, rgb }
+import ./rules/aim { Aim }
+import ./rules/rounds { Round }
+import ./rules/sketchbook { Sketchbook }
 import ./rules/vector { Vector }
 
 with test_tabs
@@ -41,4 +45,34 @@ test "changing rounds clears the sky, even in the middle of a flight" {
   tab.click("Round 2: That orange")
   wait(1s)
   expect tab.is_visible("Send a pulse") and beam_at(tab, on_axis(-400.0)).a == 0
+}
+
+// The round and the aim of each attempt in the browser's storage.
+fn saved_attempts(tab: BrowserTab) -> List<(Round, Int, Int)> {
+  text = tab.stored(:local, "sketchbook") else return []
+  kept = json.try_decode<Sketchbook>(text) else panic("the sketchbook can't be read")
+  kept.attempts.map(it => (it.round, it.aim.sun, it.aim.tilt))
+}
+
+test "a send saves one attempt as it leaves, and hurrying, landing and looking back save none" {
+  tab = open_game()
+  aim_with_sliders(tab, -40, 290)
+  expect saved_attempts(tab) == []
+  tab.click("Send a pulse")
+  expect saved_attempts(tab) == [(:honey, 320, 290)]
+  tab.click("Hurry it along")
+  wait(4s)
+  for button in ["Attempt 1: 100%", "Next color", "Increase Tilt"] { tab.click(button) }
+  expect saved_attempts(tab) == [(:honey, 320, 290)]
+  tab.press("space")
+  expect saved_attempts(tab) == [(:honey, 320, 290), (:orange, 310, 1)]
+}
+
+test "a send keeps an attempt that another tab has saved, even before it has heard of it" {
+  tab = open_game()
+  var others = Sketchbook()
+  others.record(:rose, Aim { sun: 26, tilt: -328 })
+  tab.store(:local, "sketchbook", json.encode(others), is_heard: false)
+  attempt(tab, -40, 290)
+  expect saved_attempts(tab) == [(:rose, 26, -328), (:honey, 320, 290)]
 }

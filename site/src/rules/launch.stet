@@ -1,0 +1,26 @@
+// A pulse that's in the air. Its attempt is already recorded, so nothing can stop it from counting.
+import ./aim { Aim }
+import ./flight { Flight, fly }
+import ./rounds { Round }
+import ./sketchbook { Attempt, Sketchbook }
+
+// Other files can't make one except by `Launch.new`, so no pulse flies without being recorded.
+pub type Launch { pub readonly flight: Flight, attempts_before: Size, pub is_hurried: Bool = false }
+
+pub fn Launch.new(edit book: Sketchbook, round: Round, aim: Aim) -> Launch {
+  // The flight that's shown is this aim's in this round, and the one attempt that's added is its.
+  claim identical(result.flight, fly(round.world, aim))
+  claim book.attempts
+    == old book.attempts + [Attempt { round, aim, arrival: result.flight.arrival() }]
+
+  // Until it lands, the player sees just what there was before, whatever another tab adds.
+  claim every later: Sketchbook {
+    if later.attempts.starts_with(book.attempts) { result.hidden_from(later) == old book }
+  }
+
+  attempts_before = book.attempts.size
+  Launch { flight: book.record(round, aim), attempts_before }
+}
+
+// The sketchbook without this pulse's attempt, or any that came after it.
+pub fn Launch.hidden_from(self, book: Sketchbook) -> Sketchbook { book.as_of(@attempts_before) }
