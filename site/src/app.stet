@@ -16,6 +16,9 @@ import ./stage { Stage }
 // Swatches are only ever erased once the player has agreed to it.
 claim before game.start_over() { dialog.confirm returned true }
 
+// Only that and sending a pulse can write to the browser's storage, by any route.
+claim never uses Storage except [Storage.get, game.save_and_launch, game.start_over]
+
 // No pulse is played back unless it was recorded, and only the Send button and Space record one.
 claim before game.play_back(_) { Sketchbook.record returned _ }
 claim never uses Sketchbook.record except [game.save_and_launch]

@@ -132,6 +132,9 @@ fn save_and_launch() -> Size {
     // This runs again, on the other tab's sketchbook, if one saves meanwhile. Just one run is kept.
     claim Sketchbook.record.calls.size == 1
 
+    // It never makes an empty or a shortened sketchbook, to save in place of the newest.
+    claim Sketchbook.new never called and Sketchbook.as_of never called
+
     Launch(edit newest, sent_in, sent_at)
   })
 

@@ -13,6 +13,9 @@ pub Attempt is Json
 pub fn Attempt.swatch(self) -> Swatch { judge(@arrival, @round.target()) }
 
 pub type Sketchbook { pub readonly attempts: List<Attempt> = [] }
+  // No change to a sketchbook loses or alters an attempt.
+  claim every method { @attempts.starts_with(old @attempts) }
+
 pub Sketchbook is Json
 
 pub fn Sketchbook.new() -> Sketchbook { Sketchbook {} }
