@@ -46,7 +46,7 @@ pub view Verdict() {
         <strong>"{swatch.score}%"</strong>
         <Stars count={stars_for(swatch.score)}/>
       </p>
-      <p class="remark">{words.remark(attempt, flight.ending)}</p>
+      <p class="remark">{words.remark(attempt, flight)}</p>
     } else {
       <p class="remark">{words.request(game.round)}</p>
     }

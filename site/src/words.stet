@@ -1,6 +1,6 @@
 // What the painter says.
 import ./rules/advice { Advice, advise }
-import ./rules/flight { Ending }
+import ./rules/flight { Ending, Flight }
 import ./rules/judge { stars_for }
 import ./rules/rounds { Round }
 import ./rules/sketchbook { Attempt }
@@ -16,12 +16,12 @@ pub table request(round: Round) -> Str {
   :mulberry => "The last color before the night. You know everything in this sky by now."
 }
 
-pub fn remark(attempt: Attempt, ending: Ending) -> Text {
-  light = attempt.arrival else return on_miss(ending)
+pub fn remark(attempt: Attempt, flight: Flight) -> Text {
+  light = attempt.arrival else return on_miss(flight.ending)
   stars = stars_for(attempt.swatch().score)
   if stars == 3 { return "That's it exactly!" }
 
-  advice = advise(light, attempt.round.mixed(), attempt.round.world)
+  advice = advise(light, flight.end().crossed, attempt.round)
   opening = ["{complaint(advice)}.", "I can use that.", "Very close!"][stars]
   "{opening} {remedy(advice)}"
 }

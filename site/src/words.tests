@@ -25,3 +25,13 @@ test "she says where a miss went" {
   attempt(tab, -90, 600)
   expect said(tab).starts_with("That one got away into space.")
 }
+
+test "she doesn't ask for a bounce that the pulse has had, or for air that it had too much of" {
+  tab = open_game()
+  tab.click("Round 7: Moss")
+  attempt(tab, 126, -364)
+  expect said(tab) == "Too bright. It wants more dust."
+  tab.click("Round 8: Mulberry")
+  attempt(tab, -150, 356)
+  expect said(tab) == "Not pink enough. It wants more ozone."
+}

@@ -1,7 +1,7 @@
 // What the painter makes of a swatch. This only words her remark, and has no part in the score.
 import ./judge { difference }
 import ./light { Haze, Light }
-import ./world { World }
+import ./rounds { Round, recipe }
 
 // A dose is a small amount of the medium.
 pub table Medium | dose: Haze {
@@ -13,28 +13,40 @@ pub table Medium | dose: Haze {
 
 pub type Advice = more(Medium) | less(Medium)
 
-// The one change that would bring the light closest to hers. Light can't be given back what it has
-// lost, so "less" is tried by adding the medium to her color instead.
-pub fn advise(arrived: Light, mixed: Light, world: World) -> Advice {
-  var best = Advice.more(:air), least = F64.infinity()
-  for medium in Medium.all.filter(medium => is_in(world, medium)) {
-    for (advice, gap) in [
-      (Advice.more(medium), nearest(arrived, medium, mixed)),
-      (Advice.less(medium), nearest(mixed, medium, arrived)),
-    ] {
-      if gap < least { (best, least) = (advice, gap) }
+// The one change that would bring the light closest to hers, of those that lead toward her recipe.
+// By its color alone, a pulse can seem to want more of something that it has had too much of.
+// Light can't be given back what it has lost, so "less" is tried by adding to her color instead.
+pub fn advise(arrived: Light, crossed: Haze, round: Round) -> Advice {
+  // She never asks for more of what the pulse had enough of, or for less of what it was short of.
+  claim match result {
+    :more(medium) => medium.amount_in(crossed) < medium.amount_in(recipe(round))
+    :less(medium) => not (medium.amount_in(crossed) < medium.amount_in(recipe(round)))
+  }
+
+  (hers, mixed) = (recipe(round), round.mixed())
+  var best: Advice = if crossed.air < hers.air { :more(:air) } else { :less(:air) }
+  var least = F64.infinity()
+  for medium in Medium.all {
+    (had, wanted) = (medium.amount_in(crossed), medium.amount_in(hers))
+    if had == wanted { continue }
+    (advice, gap) = if had < wanted {
+      (Advice.more(medium), nearest(arrived, medium, mixed))
+    } else {
+      (Advice.less(medium), nearest(mixed, medium, arrived))
     }
+
+    if gap < least { (best, least) = (advice, gap) }
   }
 
   best
 }
 
-fn is_in(world: World, medium: Medium) -> Bool {
-  match medium {
-    :air => true
-    :dust => not world.dust_clouds.is_empty()
-    :ozone => not world.ozone_veils.is_empty()
-    :water => not world.lakes.is_empty()
+fn Medium.amount_in(self, haze: Haze) -> F64 {
+  match self {
+    :air => haze.air
+    :dust => haze.dust
+    :ozone => haze.ozone
+    :water => haze.water
   }
 }
 

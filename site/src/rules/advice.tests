@@ -1,9 +1,11 @@
+import ./aim { Aim, max_tilt }
+import ./flight { fly }
+import ./judge { judge, stars_for }
 import ./light { Haze, Light, white }
-import ./rounds { Round }
+import ./rounds { Round, solution }
+import ./world { World }
 
-fn advice_for(round: Round, haze: Haze) -> Advice {
-  advise(white.through(haze), round.mixed(), round.world)
-}
+fn advice_for(round: Round, haze: Haze) -> Advice { advise(white.through(haze), haze, round) }
 
 expect advice_for(:orange, Haze { air: 1.0 }) == :more(:air)
 expect advice_for(:orange, Haze { air: 4.3 }) == :more(:air)
@@ -15,6 +17,63 @@ expect advice_for(:rose, Haze { air: 0.9 }) == :more(:ozone)
 expect advice_for(:rose, Haze { air: 0.9, ozone: 2.0 }) == :less(:ozone)
 expect advice_for(:mulberry, Haze { air: 1.5, dust: 0.7, ozone: 2.7, water: 1.1 }) == :less(:water)
 
-test "she never asks for something that isn't in her sky" (arrived: Light) {
-  expect advise(arrived, Round.honey.mixed(), Round.honey.world) is :more(:air) | :less(:air)
+test "she never asks for something that isn't in her sky" (arrived: Light, air: F64) {
+  expect advise(arrived, Haze { air }, :honey) is :more(:air) | :less(:air)
+}
+
+// A hit that falls short of three stars, and what she says of it.
+data Remark { aim: Aim, arrived: Light, advice: Advice }
+
+// Only about one aim in sixteen is a hit, so this sweeps the sky in place of drawing aims at
+// random.
+fn remarks_in(round: Round) -> List<Remark> {
+  var remarks = List<Remark>()
+  for sun in 0..360 by 6 {
+    for tilt in -max_tilt..=max_tilt by 12 {
+      aim = Aim { sun, tilt }
+      flight = fly(round.world, aim)
+      arrived = flight.arrival() else continue
+      if stars_for(judge(arrived, round.target()).score) == 3 { continue }
+      remarks.push(Remark { aim, arrived, advice: advise(arrived, flight.end().crossed, round) })
+    }
+  }
+
+  expect remarks.size > 200
+  remarks
+}
+
+// This flies the aim again in a sky without the medium, so it owes nothing to `crossed`.
+fn is_touched_by(medium: Medium, world: World, aim: Aim) -> Bool {
+  without = match medium {
+    :air => return true
+    :dust => World { ..world, dust_clouds: [] }
+    :ozone => World { ..world, ozone_veils: [] }
+    :water => World { ..world, lakes: [] }
+  }
+
+  fly(without, aim).arrival() != fly(world, aim).arrival()
+}
+
+test "on flights that can happen, she never sends the player the wrong way" {
+  set_time_limit(2m)
+  round = each(Round.all)
+  for remark in remarks_in(round) {
+    has_met = Medium.all.filter(medium => is_touched_by(medium, round.world, remark.aim))
+    match remark.advice {
+      :more(medium) => expect is_touched_by(medium, round.world, solution(round))
+      :less(medium) => expect has_met.has(medium)
+    }
+
+    // Her words for these two are "a bounce off a lake" and "stay off the water".
+    if remark.advice == :more(:water) { expect not has_met.has(:water) }
+    if remark.advice == :less(:water) {
+      expect not is_touched_by(:water, round.world, solution(round))
+    }
+
+    // Where there's only air, it's too pale exactly when it has more green left than hers.
+    if round is :honey | :orange | :ember {
+      is_pale = remark.arrived.strength(:green) > round.mixed().strength(:green)
+      expect remark.advice == if is_pale { Advice.more(:air) } else { Advice.less(:air) }
+    }
+  }
 }

@@ -17,8 +17,8 @@ const splash = Haze { water: 1.1 }
 
 pub type Ending = painter | ground | space | spent
 
-// The pulse at one moment of its flight.
-pub data Pulse { position: Vector, heading: Vector, light: Light }
+// The pulse at one moment of its flight. `crossed` is all the haze that it has come through.
+pub data Pulse { position: Vector, heading: Vector, light: Light, crossed: Haze = Haze {} }
 
 // Other files can read a flight but can't make or change one, so every flight keeps these rules.
 pub type Flight { pub readonly path: List<Pulse>, pub readonly ending: Ending }
@@ -170,8 +170,8 @@ fn Pulse.advanced(self, world: World) -> Pulse {
   halfway = @position + @heading * (step_length / 2.0)
   heading = bent(@heading, world.thickening(halfway))
   position = halfway + heading * (step_length / 2.0)
-  light = @light.through(world.haze_at(halfway) * step_length)
-  next = Pulse { position, heading, light }
+  haze = world.haze_at(halfway) * step_length
+  next = Pulse { position, heading, light: @light.through(haze), crossed: @crossed + haze }
   if world.is_underground(position) and world.is_lake(position.bearing()) {
     next.bounced()
   } else {
@@ -193,5 +193,6 @@ fn Pulse.bounced(self) -> Pulse {
     position: up * (planet_radius - altitude_of(@position)),
     heading: @heading.reflected(up),
     light: @light.through(splash),
+    crossed: @crossed + splash,
   }
 }

@@ -22,7 +22,7 @@ pub Round is Json
 pub fn Round.number(self) -> Int { Int(self) + 1 }
 
 // She mixes each color from her memory of some sunlight, which had come through this much haze.
-table recipe(round: Round) -> Haze {
+pub table recipe(round: Round) -> Haze {
   :honey    => Haze { air: 1.61 }
   :orange   => Haze { air: 4.55 }
   :ochre    => Haze { air: 2.41, dust: 0.83 }

@@ -1,6 +1,7 @@
 import ./aim { Aim }
 import ./flight { fly }
 import ./judge { judge, stars_for }
+import ./light { white }
 
 fn score(round: Round, aim: Aim) -> Int {
   judge(fly(round.world, aim).arrival(), round.target()).score
@@ -38,5 +39,15 @@ test "a pulse neither jumps nor stalls, even where it bounces" (round: Round, ai
       expect 0.0 < path[i].position.distance_to(path[i - 1].position) < 2.01
       expect path[i].heading.length().is_near(1.0, 1e-9)
     }
+  }
+}
+
+test "the haze that a pulse has crossed accounts for all that it lost" (round: Round, aim: Aim) {
+  for tried in [aim, solution(round)] {
+    end = fly(round.world, tried).end()
+    at_once = white.through(end.crossed)
+
+    // Each step rounds a band by at most one and a half parts in ten million.
+    for i in 0..7 { expect (at_once.bands[i] - end.light.bands[i]).abs() <= 2000 }
   }
 }
