@@ -159,6 +159,27 @@ test "Space with Shift still held doesn't press a button that was clicked" {
   expect not is_flying(tab) and readings(tab) == ["-25°", "30.1°"]
 }
 
+fn pushed_down(tab: BrowserTab) -> Int { tab.count(css("button:active")) }
+
+test "Space, with or without Shift, doesn't leave a clicked button looking pushed down" {
+  tab = open_game()
+  tab.click("Increase Tilt")
+  if each(true, false) { tab.key_down("shift") }
+  tab.key_down("space")
+  expect pushed_down(tab) == 0
+  tab.key_up("space")
+  expect pushed_down(tab) == 0 and tab.is_focused("Increase Tilt")
+}
+
+test "a button that the keyboard reached looks pushed down for just as long as Space is held" {
+  tab = open_game()
+  tab_to(tab, "Increase Tilt")
+  tab.key_down("space")
+  expect pushed_down(tab) == 1
+  tab.key_up("space")
+  expect pushed_down(tab) == 0
+}
+
 type Way = mouse | keyboard
 
 test "a dialog's button keeps Space only if the keyboard alone opened it and closed it" {
