@@ -49,6 +49,20 @@ test "no channel of the color on the screen ever rises" (light: Light, air: u8, 
   expect after.blue() <= before.blue()
 }
 
+// The proof that weaker light looks no brighter stops just short of this step, so try every amount.
+test "more light is never a lower level on the screen, and no level is skipped" {
+  set_time_limit(2m)
+  var level = 0
+  for amount in 0..=full {
+    next = Int(screen_level(amount))
+    if next == level { continue }
+    expect next == level + 1
+    level = next
+  }
+
+  expect screen_level(0) == 0 and level == 255
+}
+
 test "faint light shows its hue at full brightness" {
   expect Light { bands: [100; 7] }.hue() == colors.rgb(255, 255, 255)
   expect Light { bands: [0, 0, 0, 0, 0, 0, 100] }.hue() == colors.rgb(255, 0, 0)
