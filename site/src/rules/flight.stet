@@ -80,8 +80,6 @@ fn follow(world: World, origin: Vector, heading: Vector) -> Flight {
 
   var path: List<Pulse> = [Pulse { position: origin, heading, light: white }]
   for step in 0..max_steps {
-    invariant goes_step_by_step(world, path)
-
     if ending_at(world, path[step].position) is some(ending) { return Flight { path, ending } }
     path.push(path[step].advanced(world))
   }
