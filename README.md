@@ -29,35 +29,66 @@ has only been tried in Chromium.
 **No band of color ever grows stronger along the path.** This is proved for every flight, in any
 world and with any aim: it starts white, and none of its seven bands is stronger at a later step
 than at an earlier one. It's also proved that weaker light has no more red, green or blue in it.
-The last step, from those amounts to a screen's levels, is only tested. The glow beside the trail
-is the light that was lost, and it's brightened so that it can be seen.
+The last step, from those amounts to a screen's levels, is only tested, though on every amount. The
+glow beside the trail is the light that was lost, and it's brightened so that it can be seen.
 
 **The match is judged from the light that actually arrives, by the same measure in every round.**
-It's proved that a flight is a hit exactly when one of its steps is within the painter's reach, that
-what arrives is the light at the end of its path, and that the swatch is the color of that light.
-It's proved that every swatch's score is one function of its color and her color, and of nothing
-else. That function is the distance in Oklab. The arithmetic of that distance, of her reach and of
-turning light into a color is only tested, and so is the page's handing the sketchbook the flight
-that it shows.
+These are proved:
 
-**Each attempt adds exactly one swatch, which is black for a miss.** It's proved that recording an
-attempt adds one swatch to the end of its round, changes no other, and makes it black for a miss.
-That each pulse is recorded once is only tested, with double clicks, held keys, a reload or a change
-of round in mid-flight, full storage, and two tabs at once. An attempt is saved as it leaves the sun,
-and shown when it lands. A browser has no lock on its storage, so two tabs that save within a few
-milliseconds of each other could still lose one.
+- A flight leaves from its aim's sun along its aim's heading, and each step follows from the last.
+- It's a hit exactly when one of its steps is within 30 units of the painter. Otherwise it ends only
+  in the ground, out in space or after 1,200 steps, and it never goes on from a step underground.
+- What arrives is the light at the end of the path, and the swatch is the color of that light.
+- An attempt is recorded with the light that its own aim brings in its own round, and that's the
+  flight which is put in the air.
+- Every swatch's score is one function of its color and her color, and of nothing else. That
+  function is the distance in Oklab.
 
-It's also proved that a part of the painting is colored exactly when its round has a swatch of 85% or
-more, and then with such a swatch's color, and that starting over needs a yes from the player. That
-last proof rests on Stet's experimental model of a page.
+The proofs stop at the arithmetic, which is only tested: where an aim puts the sun and the heading,
+what one step does, where she and the ground are, turning light into a color, and that distance. A
+saved attempt is judged afresh when it's read back, but its light is taken on trust.
+
+**Each attempt adds exactly one swatch, which is black for a miss.** These are proved:
+
+- A round has one swatch for each of its attempts, in order, and a miss's is black.
+- Recording an attempt adds one swatch to the end of its round, and changes no other.
+- Asking to send while the sky is empty records an attempt with the round and the aim of that moment,
+  and puts its pulse in the air. Nothing is recorded while that tab has a pulse in the air, and no
+  pulse flies without being recorded.
+- Only the Send button and the handler of the game's keys can ask to send.
+- An attempt is saved as it leaves the sun, and shown when it lands. Leaving it out in mid-flight
+  gives just the sketchbook from before it, even if another tab has added more.
+- Only sending and starting over can write to the browser's storage, and starting over needs a yes
+  from the player. No method of a sketchbook loses or alters an attempt.
+
+The proofs stop at the storage, whose changes a claim can't count. So it's only tested that the few
+lines of `save_and_launch` make one change, to the newest sketchbook, and that it's kept. That each
+press asks to send just once is only tested too. The tests have double clicks, held keys, a reload
+or a change of round in mid-flight, full storage, and two tabs at once. A browser has no lock on its
+storage, so two tabs that save within a few milliseconds of each other could still lose one.
+
+It's also proved that a round has its stars exactly when it has a swatch of 85%, 93% or 98%, and that
+it has a color for the painting exactly when it has one of 85% or more, which is then such a
+swatch's color.
+
+The painter's advice is proved to lead toward the haze that she mixed her color from. She never asks
+for more of something that the pulse had enough of, or for less of something that it was short of.
+Adding up what the pulse had is only tested, and so is her choice among those changes, on a sweep of
+real flights in every round. Where several things are wrong, mending one may not raise the score.
+
+The proofs about sending, storage and starting over rest on Stet's experimental model of a page. No
+proof says what the page draws.
 
 These are only tested:
 
-- The physics, against the laws of refraction and reflection, and against sums worked by hand.
+- The physics, against the laws of refraction and reflection, and against sums worked by hand, and
+  that a pulse never jumps or stalls.
 - That every color can be matched at 100%, and that a slightly unsteady hand still earns a star.
 - Whether Space sends or presses, after a click or a tap on each button of the main screen, and in
-  random mixes of clicks and keys. Sending with it never changes the aim or the round.
-- The painter's advice, the gestures and keys, and what the canvas, the card and the bars show.
+  random mixes of clicks and keys. Sending with it never changes the aim or the round, and never
+  leaves a clicked button looking pushed down.
+- The painter's words, the gestures and keys, and what the canvas, the card, the painting and the
+  bars show.
 
 The sound is only tested to turn on without an error. Nobody has listened to it.
 
@@ -72,11 +103,11 @@ The sound is only tested to turn on without an error. Nobody has listened to it.
 
 ## The code
 
-- `site/src/rules/` has the light, the world, the flight, the judging and the sketchbook, with
-  their claims. It has no vars or views.
+- `site/src/rules/` has the light, the world, the flight, the judging, the advice, the sketchbook
+  and the launch of a pulse, with their claims. It has no vars or views.
 - `site/src/paint/` draws on the canvas.
 - `site/src/game.stet` holds the state, `space.stet` decides what each press of Space is for, and
-  the other files beside them are the views.
+  the other files beside them are the views. `app.stet` has the claims about the whole page.
 - `saved/` records the layout of what's kept in the browser. `stet accept` updates it.
 
 The page uses Stet's look, icons, dialog, tooltips and shortcuts. It leaves out extra/gestures, which
