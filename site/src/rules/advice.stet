@@ -19,8 +19,8 @@ pub type Advice = more(Medium) | less(Medium)
 pub fn advise(arrived: Light, crossed: Haze, round: Round) -> Advice {
   // She never asks for more of what the pulse had enough of, or for less of what it was short of.
   claim match result {
-    :more(medium) => medium.amount_in(crossed) < medium.amount_in(recipe(round))
-    :less(medium) => not (medium.amount_in(crossed) < medium.amount_in(recipe(round)))
+    :more(medium) => is_short_of(medium, crossed, recipe(round))
+    :less(medium) => not is_short_of(medium, crossed, recipe(round))
   }
 
   (hers, mixed) = (recipe(round), round.mixed())
@@ -39,6 +39,16 @@ pub fn advise(arrived: Light, crossed: Haze, round: Round) -> Advice {
   }
 
   best
+}
+
+// This doesn't use `amount_in`, so that one slip can't change both the code and its claim.
+spec fn is_short_of(medium: Medium, crossed: Haze, hers: Haze) -> Bool {
+  match medium {
+    :air => crossed.air < hers.air
+    :dust => crossed.dust < hers.dust
+    :ozone => crossed.ozone < hers.ozone
+    :water => crossed.water < hers.water
+  }
 }
 
 fn Medium.amount_in(self, haze: Haze) -> F64 {
