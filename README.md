@@ -52,9 +52,9 @@ saved attempt is judged afresh when it's read back, but its light is taken on tr
 
 - A round has one swatch for each of its attempts, in order, and a miss's is black.
 - Recording an attempt adds one swatch to the end of its round, and changes no other.
-- Asking to send while the sky is empty records an attempt with the round and the aim of that moment,
-  and puts its pulse in the air. Nothing is recorded while that tab has a pulse in the air, and no
-  pulse flies without being recorded.
+- Asking to send while the sky is empty records an attempt with the round and the aim of that
+  moment, and puts its pulse in the air. A tab records nothing while it has a pulse in the air, and
+  no pulse flies without being recorded.
 - Only the Send button and the handler of the game's keys can ask to send.
 - An attempt is saved as it leaves the sun, and shown when it lands. Leaving it out in mid-flight
   gives just the sketchbook from before it, even if another tab has added more.
@@ -67,8 +67,8 @@ press asks to send just once is only tested too. The tests have double clicks, h
 or a change of round in mid-flight, full storage, and two tabs at once. A browser has no lock on its
 storage, so two tabs that save within a few milliseconds of each other could still lose one.
 
-It's also proved that a round has its stars exactly when it has a swatch of 85%, 93% or 98%, and that
-it has a color for the painting exactly when it has one of 85% or more, which is then such a
+It's also proved that a round has its stars exactly when it has a swatch of 85%, 93% or 98%, and
+that it has a color for the painting exactly when it has one of 85% or more, which is then such a
 swatch's color.
 
 The painter's advice is proved to lead toward the haze that she mixed her color from. She never asks
