@@ -107,6 +107,29 @@ test "two tabs that send at the same time each add their swatch" {
   expect paint(one, "arrived") == "#f6cb79ff" and paint(other, "arrived") == "#000000ff"
 }
 
+fn start_over(tab: BrowserTab) {
+  for button in ["Look at her painting", "Start a new painting", "Start over"] { tab.click(button) }
+}
+
+test "once another tab has started over, the card shows the new painting's swatch" {
+  (one, other) = (open_game(), open_game())
+  for _ in 0..2 { attempt(one, -90, 0) }
+  start_over(other)
+  attempt(other, -40, 290)
+  expect swatches(one) == ["100"] and one.texts(css(".score strong")) == ["100%"]
+}
+
+test "a pulse that another tab has erased doesn't fly on, to land as some other swatch" {
+  (one, other) = (open_game(), open_game())
+  aim_with_sliders(one, -40, 290)
+  one.click("Send a pulse")
+  one.hide()
+  start_over(other)
+  attempt(other, -90, 0)
+  one.show()
+  expect one.is_visible("Send a pulse") and swatches(one) == ["miss"]
+}
+
 test "swatches are still added when the browser can't save them" {
   tab = open_game()
   tab.set_storage_full(true)
