@@ -1,0 +1,87 @@
+// Another tab can add to the sketchbook or erase it at any moment. Whatever it does, this tab has
+// to show the attempt that its player last sent or pressed for as long as that exists, and
+// otherwise the latest.
+import json
+import random
+import test_tabs { BrowserTab, becomes_true, css }
+import ./helpers { aim_with_sliders, open_game }
+import ./rules/aim { Aim, Tilt }
+import ./rules/sketchbook { Sketchbook }
+
+with test_tabs
+
+type Move = send | land | revisit | other_sends | other_starts_over
+
+type Model {
+  tab: BrowserTab,
+  book: Sketchbook = Sketchbook(),
+  // Both are positions in the book.
+  chosen: Int? = none,
+  in_the_air: Int? = none,
+  pulses_sent: Int = 0,
+}
+
+// No two pulses have the same aim, so none can pass for another.
+fn Model.record(edit self) -> Aim {
+  @pulses_sent += 1
+  aim = Aim { sun: 335, tilt: Tilt(250 + @pulses_sent) }
+  @book.record(:honey, aim)
+  aim
+}
+
+fn Model.swatches_shown(self) -> Int { @in_the_air else @book.attempts.size }
+
+fn Model.make(edit self, move: Move, edit rng: random.Rng) {
+  match move {
+    :send if @in_the_air is none => {
+      (@chosen, @in_the_air) = (@book.attempts.size, @book.attempts.size)
+      aim = @record()
+      aim_with_sliders(@tab, aim.sun_from_top(), aim.tilt)
+      @tab.click("Send a pulse")
+    }
+    :send | :land => {
+      if @in_the_air is not none { @tab.click("Hurry it along") }
+      expect becomes_true(5s, () => @tab.is_visible("Send a pulse"))
+      @in_the_air = none
+    }
+    :revisit => {
+      if @swatches_shown() == 0 { return }
+      index = rng.below(@swatches_shown())
+      @tab.click(css(".swatches li:nth-child({index + 1}) button"))
+      (@chosen, @in_the_air) = (index, none)
+    }
+    :other_sends => {
+      _ = @record()
+      @tab.store(:local, "sketchbook", json.encode(@book))
+    }
+    :other_starts_over => {
+      // This tab may not hear of it until the new painting has some swatches.
+      (@book, @chosen, @in_the_air) = (Sketchbook(), none, none)
+      for _ in 0..rng.below(4) { _ = @record() }
+      @tab.store(:local, "sketchbook", json.encode(@book))
+    }
+  }
+}
+
+fn Model.expect_shown(self) {
+  count = @swatches_shown()
+  expect @tab.is_visible("On its way…") == (@in_the_air is not none)
+  expect @tab.count(css(".swatches li")) == count
+  if @in_the_air is not none or count == 0 {
+    expect @tab.count(css(".score")) == 0
+    return
+  }
+
+  index = @chosen else (count - 1)
+  expect @tab.count(css(".swatches li:nth-child({index + 1}) [aria-pressed=true]")) == 1
+  expect @tab.attribute(css(".arrived .paint"), "fill") == "{@book.swatches(:honey)[index].color}ff"
+}
+
+test "whatever another tab does, the card and the sky show only attempts that still exist" {
+  set_time_limit(5m)
+  var rng = random.new(each(1, 2)), model = Model { tab: open_game() }
+  for _ in 0..60 {
+    model.make(Move.all[rng.below(Move.all.size)], edit rng)
+    model.expect_shown()
+  }
+}
