@@ -6,14 +6,14 @@ import ./rules/flight { fly }
 import ./rules/launch { Launch }
 import ./rules/progress
 import ./rules/rounds { Round, opening_aim, solution }
-import ./rules/sketchbook { Sketchbook }
+import ./rules/sketchbook { Attempt, Sketchbook }
 
 const steps_a_second = 85.0
 const hurried_pace = 6.0
 const old_trails_shown = 4
 const attempts_before_hint = 3
 
-live saved = storage.slot("sketchbook", Sketchbook())
+live saved = storage.slot("sketchbook", Sketchbook(), on.outside_change: forget_if_erased())
 
 // The page opens where the player left off.
 pub var round = @saved.value.attempts.last()?.round else Round.honey
@@ -22,8 +22,9 @@ pub var aim = @saved.value.attempts.last()?.aim else opening_aim(:honey)
 var launch: Launch? = none
 var hinted_rounds = Set<Round>()
 
-// The position in the round of the attempt to show. If there's none, the latest is shown.
-var chosen: Int? = none
+// The round's attempts up to the one to show. If there are none, the latest is shown. A position
+// wouldn't do, since it means some other attempt once another tab has started over.
+var up_to_chosen = List<Attempt>()
 
 // How far along the trail the playback is. At rest it's far past the end.
 const at_rest = 1e6
@@ -44,8 +45,10 @@ pub live attempts = @book.attempts_at(@round)
 // The attempt that's on her card. There's none while a pulse is in the air.
 pub live inspected_index: Int? = if @is_flying or @attempts.is_empty() {
   none
+} else if @up_to_chosen.is_empty() {
+  @attempts.size - 1
 } else {
-  @chosen else (@attempts.size - 1)
+  @up_to_chosen.size - 1
 }
 
 pub live inspected = @attempts.get(try @inspected_index)
@@ -74,26 +77,34 @@ pub live prospect = fly(@round.world, @aim)
 
 pub fn open_round(next: Round) {
   if next == @round { return }
-  land()
+  forget_chosen()
   @round = next
   @aim = @attempts.last()?.aim else opening_aim(next)
-  @chosen = none
 }
 
 pub fn start_over() {
-  land()
+  forget_chosen()
   @saved.set(Sketchbook())
   @round = :honey
   @aim = opening_aim(:honey)
   @hinted_rounds = Set<Round>()
-  @chosen = none
+}
+
+// A pulse in the air is always the chosen attempt, so it goes too.
+fn forget_if_erased() {
+  if not @saved.value.attempts_at(@round).starts_with(@up_to_chosen) { forget_chosen() }
+}
+
+fn forget_chosen() {
+  land()
+  @up_to_chosen.clear()
 }
 
 // Shows an earlier attempt again, and aims as it was aimed.
 pub fn revisit(index: Int) {
   land()
   @aim = @attempts[index].aim
-  @chosen = index
+  @up_to_chosen = @attempts[..=index]
 }
 
 pub fn ask_for_hint() { @hinted_rounds.add(@round) }
@@ -115,7 +126,7 @@ fn send() {
   last_step = save_and_launch()
 
   // The card will show this attempt, even if another tab adds a later one before it lands.
-  @chosen = @attempts.size
+  @up_to_chosen = @saved.value.attempts_at(@round)
   @step = 0.0
   play_back(F64(last_step))
 }

@@ -76,3 +76,11 @@ test "a send keeps an attempt that another tab has saved, even before it has hea
   attempt(tab, -40, 290)
   expect saved_attempts(tab) == [(:rose, 26, -328), (:honey, 320, 290)]
 }
+
+test "a pulse that's sent before this tab hears of a fresh start flies on, and is shown" {
+  tab = open_game()
+  for _ in 0..2 { attempt(tab, -90, 0) }
+  tab.store(:local, "sketchbook", json.encode(Sketchbook()), is_heard: false)
+  attempt(tab, -40, 290)
+  expect saved_attempts(tab) == [(:honey, 320, 290)] and tab.is_visible("That's it exactly!")
+}
