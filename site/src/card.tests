@@ -1,6 +1,6 @@
 import test_tabs { BrowserTab, css, wait }
 import ./helpers {
-  aim_with_sliders, attempt, beam_at, has_background, open_game, readings, rgb, swatches,
+  aim_with_sliders, attempt, beam_at, has_background, open_game, readings, rgb, start_over, swatches,
 }
 import ./rules/vector { Vector }
 
@@ -105,10 +105,6 @@ test "two tabs that send at the same time each add their swatch" {
   wait(4s)
   expect swatches(one) == ["100", "miss"] and swatches(other) == ["100", "miss"]
   expect paint(one, "arrived") == "#f6cb79ff" and paint(other, "arrived") == "#000000ff"
-}
-
-fn start_over(tab: BrowserTab) {
-  for button in ["Look at her painting", "Start a new painting", "Start over"] { tab.click(button) }
 }
 
 test "once another tab has started over, the card shows the new painting's swatch" {

@@ -45,6 +45,10 @@ pub fn attempt(tab: BrowserTab, sun: Int, tilt: Int) {
   send(tab)
 }
 
+pub fn start_over(tab: BrowserTab) {
+  for button in ["Look at her painting", "Start a new painting", "Start over"] { tab.click(button) }
+}
+
 // The words under each of the round's swatches.
 pub fn swatches(tab: BrowserTab) -> List<Text> { tab.texts(css(".swatches li")) }
 
