@@ -1,6 +1,7 @@
 import test_tabs { BrowserTab, css, wait }
 import ./helpers {
-  aim_with_sliders, attempt, beam_at, has_background, open_game, readings, rgb, start_over, swatches,
+  aim_with_sliders, attempt, beam_at, has_background, open_game, readings, rgb, start_over,
+  swatches,
 }
 import ./rules/vector { Vector }
 
@@ -136,7 +137,7 @@ test "swatches are still added when the browser can't save them" {
 
 test "a damaged save starts a fresh sketchbook" {
   tab = open_game()
-  tab.store(:local, "sketchbook", `{"attempts":[{"round":"honey","aim":{"sun":999,"tilt":0}}]}`)
+  tab.store(:unsent, "sketchbook", `{"attempts":[{"round":"honey","aim":{"sun":999,"tilt":0}}]}`)
   tab.reload()
   attempt(tab, -40, 290)
   expect swatches(tab) == ["100"]

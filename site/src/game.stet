@@ -13,7 +13,15 @@ const hurried_pace = 6.0
 const old_trails_shown = 4
 const attempts_before_hint = 3
 
-live saved = storage.slot("sketchbook", Sketchbook(), on.outside_change: forget_if_erased())
+// Earlier versions of the page saved here. It's only read, until there's a save in the new place.
+live saved_earlier = storage.slot("sketchbook", Sketchbook())
+
+live saved = storage.slot(
+  "sketchbook",
+  @saved_earlier.value,
+  area: :unsent,
+  on.outside_change: forget_if_erased(),
+)
 
 // The page opens where the player left off.
 pub var round = @saved.value.attempts.last()?.round else Round.honey

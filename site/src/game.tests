@@ -1,6 +1,6 @@
 import json
 import test_tabs { BrowserTab, wait }
-import ./helpers { aim_with_sliders, attempt, beam_at, open_game, rgb }
+import ./helpers { aim_with_sliders, attempt, beam_at, open_game, rgb, swatches }
 import ./rules/aim { Aim }
 import ./rules/rounds { Round }
 import ./rules/sketchbook { Sketchbook }
@@ -49,7 +49,7 @@ test "changing rounds clears the sky, even in the middle of a flight" {
 
 // The round and the aim of each attempt in the browser's storage.
 fn saved_attempts(tab: BrowserTab) -> List<(Round, Int, Int)> {
-  text = tab.stored(:local, "sketchbook") else return []
+  text = tab.stored(:unsent, "sketchbook") else return []
   kept = json.try_decode<Sketchbook>(text) else panic("the sketchbook can't be read")
   kept.attempts.map(it => (it.round, it.aim.sun, it.aim.tilt))
 }
@@ -72,7 +72,7 @@ test "a send keeps an attempt that another tab has saved, even before it has hea
   tab = open_game()
   var others = Sketchbook()
   others.record(:rose, Aim { sun: 26, tilt: -328 })
-  tab.store(:local, "sketchbook", json.encode(others), is_heard: false)
+  tab.store(:unsent, "sketchbook", json.encode(others), is_heard: false)
   attempt(tab, -40, 290)
   expect saved_attempts(tab) == [(:rose, 26, -328), (:honey, 320, 290)]
 }
@@ -80,7 +80,26 @@ test "a send keeps an attempt that another tab has saved, even before it has hea
 test "a pulse that's sent before this tab hears of a fresh start flies on, and is shown" {
   tab = open_game()
   for _ in 0..2 { attempt(tab, -90, 0) }
-  tab.store(:local, "sketchbook", json.encode(Sketchbook()), is_heard: false)
+  tab.store(:unsent, "sketchbook", json.encode(Sketchbook()), is_heard: false)
   attempt(tab, -40, 290)
   expect saved_attempts(tab) == [(:honey, 320, 290)] and tab.is_visible("That's it exactly!")
+}
+
+test "swatches that an earlier version saved are carried on from, until the player starts over" {
+  var earlier = Sketchbook()
+  earlier.record(:rose, Aim { sun: 26, tilt: -328 })
+  tab = open_game()
+  tab.store(:local, "sketchbook", json.encode(earlier))
+  tab.reload()
+  expect tab.is_visible("Color 5 of 8") and swatches(tab) == ["100"]
+  if each(true, false) {
+    attempt(tab, -90, 0)
+    tab.reload()
+    expect swatches(tab) == ["100", "miss"]
+  }
+
+  helpers.start_over(tab)
+  tab.reload()
+  tab.click("Round 5: Rose")
+  expect swatches(tab) == [] and tab.browser_messages() == []
 }

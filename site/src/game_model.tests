@@ -52,13 +52,13 @@ fn Model.make(edit self, move: Move, edit rng: random.Rng) {
     }
     :other_sends => {
       _ = @record()
-      @tab.store(:local, "sketchbook", json.encode(@book))
+      @tab.store(:unsent, "sketchbook", json.encode(@book))
     }
     :other_starts_over => {
       // This tab may not hear of it until the new painting has some swatches.
       (@book, @chosen, @in_the_air) = (Sketchbook(), none, none)
       for _ in 0..rng.below(4) { _ = @record() }
-      @tab.store(:local, "sketchbook", json.encode(@book))
+      @tab.store(:unsent, "sketchbook", json.encode(@book))
     }
   }
 }

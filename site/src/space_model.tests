@@ -40,7 +40,7 @@ fn Twins.start_afresh(edit self) {
 
   @is_tabbing = false
   for tab in [@player, @twin] {
-    tab.store(:local, "sketchbook", json.encode(book))
+    tab.store(:unsent, "sketchbook", json.encode(book))
     tab.reload()
     expect tab.is_visible("Next color") and tab.is_visible("Ask her for a hint")
   }
