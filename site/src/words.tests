@@ -35,3 +35,17 @@ test "she doesn't ask for a bounce that the pulse has had, or for air that it ha
   attempt(tab, -150, 356)
   expect said(tab) == "Not pink enough. It wants more ozone."
 }
+
+test "she names something that would help, and not what's already about right" {
+  tab = open_game()
+
+  // This has all but a hundredth of her dust, and has missed the lake.
+  tab.click("Round 7: Moss")
+  attempt(tab, 69, -416)
+  expect said(tab) == "Not green enough. It wants a bounce off a lake."
+
+  // This has met no ozone, so any less air would only take it further from her pink.
+  tab.click("Round 5: Rose")
+  attempt(tab, -131, 365)
+  expect said(tab) == "Not pink enough. It wants more ozone."
+}
