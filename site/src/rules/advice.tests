@@ -2,7 +2,7 @@ import ./aim { Aim, max_tilt }
 import ./flight { fly }
 import ./judge { judge, stars_for }
 import ./light { Haze, Light, white }
-import ./rounds { Round, solution }
+import ./rounds { Round, recipe, solution }
 import ./world { World }
 
 fn advice_for(round: Round, haze: Haze) -> Advice { advise(white.through(haze), haze, round) }
@@ -22,7 +22,7 @@ test "she never asks for something that isn't in her sky" (arrived: Light, air: 
 }
 
 // A hit that falls short of three stars, and what she says of it.
-data Remark { aim: Aim, arrived: Light, advice: Advice }
+data Remark { aim: Aim, arrived: Light, crossed: Haze, advice: Advice }
 
 // Only about one aim in sixteen is a hit, so this sweeps the sky in place of drawing aims at
 // random.
@@ -34,7 +34,8 @@ fn remarks_in(round: Round) -> List<Remark> {
       flight = fly(round.world, aim)
       arrived = flight.arrival() else continue
       if stars_for(judge(arrived, round.target()).score) == 3 { continue }
-      remarks.push(Remark { aim, arrived, advice: advise(arrived, flight.end().crossed, round) })
+      crossed = flight.end().crossed
+      remarks.push(Remark { aim, arrived, crossed, advice: advise(arrived, crossed, round) })
     }
   }
 
@@ -74,6 +75,38 @@ test "on flights that can happen, she never sends the player the wrong way" {
     if round is :honey | :orange | :ember {
       is_pale = remark.arrived.strength(:green) > round.mixed().strength(:green)
       expect remark.advice == if is_pale { Advice.more(:air) } else { Advice.less(:air) }
+    }
+  }
+}
+
+// The most points that a player could gain by changing just this medium, as far as hers at most.
+fn points_to_gain(medium: Medium, crossed: Haze, round: Round) -> Int {
+  lacking = recipe(round) - crossed
+  scores = List.filled_by(11, tenths => {
+    part = F64(tenths) / 10.0
+    change = match medium {
+      :air => Haze { air: lacking.air * part }
+      :dust => Haze { dust: lacking.dust * part }
+      :ozone => Haze { ozone: lacking.ozone * part }
+      :water => Haze { water: lacking.water * part.floor() }
+    }
+
+    judge(white.through(crossed + change), round.target()).score
+  })
+
+  (scores.max() else panic("no scores")) - scores[0]
+}
+
+test "on flights that can happen, her advice raises the score if any one change would" {
+  set_time_limit(2m)
+  round = each(Round.all)
+  for remark in remarks_in(round) {
+    named = match remark.advice {
+      :more(medium) | :less(medium) => medium
+    }
+
+    if Medium.all.any(medium => points_to_gain(medium, remark.crossed, round) > 1) {
+      expect points_to_gain(named, remark.crossed, round) > 0
     }
   }
 }
