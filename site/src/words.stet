@@ -17,11 +17,11 @@ pub table request(round: Round) -> Str {
 }
 
 pub fn remark(attempt: Attempt, flight: Flight) -> Text {
-  light = attempt.arrival else return on_miss(flight.ending)
+  if attempt.arrival is none { return on_miss(flight.ending) }
   stars = stars_for(attempt.swatch().score)
   if stars == 3 { return "That's it exactly!" }
 
-  advice = advise(light, flight.end().crossed, attempt.round)
+  advice = advise(flight.end().crossed, attempt.round) else panic("her own haze earns three stars")
   opening = ["{complaint(advice)}.", "I can use that.", "Very close!"][stars]
   "{opening} {remedy(advice)}"
 }

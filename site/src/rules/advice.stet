@@ -1,53 +1,63 @@
 // What the painter makes of a swatch. This only words her remark, and has no part in the score.
-import ./judge { difference }
-import ./light { Haze, Light }
+import ./judge { Score, difference, likeness }
+import ./light { Haze, white }
 import ./rounds { Round, recipe }
 
-// A dose is a small amount of the medium.
-pub table Medium | dose: Haze {
-  air            | Haze { air: 0.2 }
-  dust           | Haze { dust: 0.05 }
-  ozone          | Haze { ozone: 0.06 }
-  water          | Haze { water: 0.05 }
-}
+pub type Medium = air | dust | ozone | water
 
 pub type Advice = more(Medium) | less(Medium)
 
-// The one change that would bring the light closest to hers, of those that lead toward her recipe.
-// By its color alone, a pulse can seem to want more of something that it has had too much of.
-// Light can't be given back what it has lost, so "less" is tried by adding to her color instead.
-pub fn advise(arrived: Light, crossed: Haze, round: Round) -> Advice {
-  // She never asks for more of what the pulse had enough of, or for less of what it was short of.
+// She names the medium that can raise the score most. Two mistakes can make up for each other, so
+// that mending neither helps alone, and then she names the worse. It's none if nothing is wrong.
+pub fn advise(crossed: Haze, round: Round) -> Advice? {
+  // She asks only for more of what the pulse was short of, or for less of what it had too much of.
   claim match result {
-    :more(medium) => is_short_of(medium, crossed, recipe(round))
-    :less(medium) => not is_short_of(medium, crossed, recipe(round))
+    some(:more(medium)) => has_less(medium, crossed, recipe(round))
+    some(:less(medium)) => has_less(medium, recipe(round), crossed)
+    none => every medium: Medium {
+      not has_less(medium, crossed, recipe(round)) and not has_less(medium, recipe(round), crossed)
+    }
   }
 
-  (hers, mixed) = (recipe(round), round.mixed())
-  var best: Advice = if crossed.air < hers.air { :more(:air) } else { :less(:air) }
-  var least = F64.infinity()
-  for medium in Medium.all {
-    (had, wanted) = (medium.amount_in(crossed), medium.amount_in(hers))
-    if had == wanted { continue }
-    (advice, gap) = if had < wanted {
-      (Advice.more(medium), nearest(arrived, medium, mixed))
-    } else {
-      (Advice.less(medium), nearest(mixed, medium, arrived))
-    }
+  hers = recipe(round)
+  wrong = Medium.all.filter(it => it.advice(crossed, hers) is not none)
+  medium = try wrong.max_by(it => (it.best_score(crossed, round), it.fault(crossed, round)))
+  medium.advice(crossed, hers)
+}
 
-    if gap < least { (best, least) = (advice, gap) }
+// The best that the pulse can score as this medium alone goes from what it had to what hers has.
+fn Medium.best_score(self, crossed: Haze, round: Round) -> Score {
+  change = @copied(recipe(round), crossed) - crossed
+
+  // There's no such thing as part of a bounce.
+  steps = if self == :water { 1 } else { 20 }
+  var best: Score = 0
+  for step in 0..=steps {
+    light = white.through(crossed + change * (F64(step) / F64(steps)))
+    best = max(best, likeness(light.color(), round.target()))
   }
 
   best
 }
 
+// How far the pulse would be from her color if this medium were its only mistake.
+fn Medium.fault(self, crossed: Haze, round: Round) -> F64 {
+  difference(white.through(@copied(crossed, recipe(round))).color(), round.target())
+}
+
+fn Medium.advice(self, crossed: Haze, hers: Haze) -> Advice? {
+  if @amount_in(crossed) < @amount_in(hers) { return :more(self) }
+  if @amount_in(hers) < @amount_in(crossed) { return :less(self) }
+  none
+}
+
 // This doesn't use `amount_in`, so that one slip can't change both the code and its claim.
-spec fn is_short_of(medium: Medium, crossed: Haze, hers: Haze) -> Bool {
+spec fn has_less(medium: Medium, one: Haze, other: Haze) -> Bool {
   match medium {
-    :air => crossed.air < hers.air
-    :dust => crossed.dust < hers.dust
-    :ozone => crossed.ozone < hers.ozone
-    :water => crossed.water < hers.water
+    :air => one.air < other.air
+    :dust => one.dust < other.dust
+    :ozone => one.ozone < other.ozone
+    :water => one.water < other.water
   }
 }
 
@@ -60,12 +70,12 @@ fn Medium.amount_in(self, haze: Haze) -> F64 {
   }
 }
 
-// How near `light` can be brought to `goal` by passing it through some of the medium.
-fn nearest(light: Light, medium: Medium, goal: Light) -> F64 {
-  var least = F64.infinity()
-  for doses in 1..=60 {
-    least = min(least, difference(light.through(medium.dose * F64(doses)).color(), goal.color()))
+// The haze `into`, but with as much of this medium as `from` has.
+fn Medium.copied(self, from: Haze, into: Haze) -> Haze {
+  match self {
+    :air => Haze { ..into, air: from.air }
+    :dust => Haze { ..into, dust: from.dust }
+    :ozone => Haze { ..into, ozone: from.ozone }
+    :water => Haze { ..into, water: from.water }
   }
-
-  least
 }

@@ -5,7 +5,7 @@ import ./light { Haze, Light, white }
 import ./rounds { Round, recipe, solution }
 import ./world { World }
 
-fn advice_for(round: Round, haze: Haze) -> Advice { advise(white.through(haze), haze, round) }
+fn advice_for(round: Round, haze: Haze) -> Advice { advise(haze, round) else panic("no advice") }
 
 expect advice_for(:orange, Haze { air: 1.0 }) == :more(:air)
 expect advice_for(:orange, Haze { air: 4.3 }) == :more(:air)
@@ -17,8 +17,16 @@ expect advice_for(:rose, Haze { air: 0.9 }) == :more(:ozone)
 expect advice_for(:rose, Haze { air: 0.9, ozone: 2.0 }) == :less(:ozone)
 expect advice_for(:mulberry, Haze { air: 1.5, dust: 0.7, ozone: 2.7, water: 1.1 }) == :less(:water)
 
-test "she never asks for something that isn't in her sky" (arrived: Light, air: F64) {
-  expect advise(arrived, Haze { air }, :honey) is :more(:air) | :less(:air)
+expect advise(recipe(:moss), :moss) is none
+
+// The extra air makes up for the missing dust, so neither is worth mending alone.
+expect advice_for(:ochre, Haze { air: 3.9, dust: 0.58, ozone: 0.001 }) == :more(:dust)
+
+test "she never asks for something that isn't in her sky" (air: F64) {
+  advice = advise(Haze { air }, :honey)
+  expect (advice == some(:more(:air))) == (air < 1.61)
+  expect (advice == some(:less(:air))) == (air > 1.61)
+  expect advice is none | some(:more(:air)) | some(:less(:air))
 }
 
 // A hit that falls short of three stars, and what she says of it.
@@ -35,7 +43,7 @@ fn remarks_in(round: Round) -> List<Remark> {
       arrived = flight.arrival() else continue
       if stars_for(judge(arrived, round.target()).score) == 3 { continue }
       crossed = flight.end().crossed
-      remarks.push(Remark { aim, arrived, crossed, advice: advise(arrived, crossed, round) })
+      remarks.push(Remark { aim, arrived, crossed, advice: advice_for(round, crossed) })
     }
   }
 
