@@ -13,6 +13,13 @@ test "keys don't play the game while the instructions are open" {
   expect not tab.is_visible(role(:dialog)) and readings(tab) == ["-25°", "30.0°"]
 }
 
+test "the instructions open at their beginning on a phone" {
+  tab = open_game()
+  tab.resize(667, 375)
+  tab.click("How to play")
+  expect tab.bounding_box(css("dialog h2")).y > tab.bounding_box(role(:dialog)).y
+}
+
 test "after three tries she'll say where the sun was, for that round alone" {
   tab = open_game()
   for _ in 0..3 {
