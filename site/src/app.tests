@@ -13,6 +13,18 @@ test "on a phone, the sky, both swatches and the button fit on one screen" {
   expect button.y + button.height - sky.y < F64(height) - 30.0
 }
 
+test "every dialog opens at its top, on a small screen that's held either way" {
+  tab = open_game()
+  (width, height) = each((568, 320), (320, 568))
+  tab.resize(width, height)
+  for button in each(["How to play"][..], ["Look at her painting", "Start a new painting"][..]) {
+    tab.click(button)
+    dialogs = tab.bounding_boxes(css("dialog"))
+    beginnings = tab.bounding_boxes(css("dialog > :first-child"))
+    for i, dialog in dialogs { expect beginnings[i].y >= dialog.y }
+  }
+}
+
 test "the pointer still finds the sun once the window has changed shape" {
   tab = open_game()
   tab.resize(1600, 478, pixel_ratio: 2.0)
