@@ -19,9 +19,9 @@ test "every dialog opens at its top, on a small screen that's held either way" {
   tab.resize(width, height)
   for button in each(["How to play"][..], ["Look at her painting", "Start a new painting"][..]) {
     tab.click(button)
-    dialogs = tab.bounding_boxes(css("dialog"))
-    beginnings = tab.bounding_boxes(css("dialog > :first-child"))
-    for i, dialog in dialogs { expect beginnings[i].y >= dialog.y }
+    newest = tab.count(css("dialog")) - 1
+    beginning = tab.bounding_boxes(css("dialog > :first-child"))[newest]
+    expect beginning.y >= tab.bounding_boxes(css("dialog"))[newest].y
   }
 }
 

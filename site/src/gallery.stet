@@ -5,6 +5,7 @@ import ./game
 import ./painting { Brushwork, Painting }
 import ./rules/progress
 import ./rules/rounds { Round }
+import ./tall_dialog { TallDialog }
 
 var is_open = false
 
@@ -34,7 +35,7 @@ pub view Gallery() {
 view Exhibit() {
   live title = if @next_round is none { "Sunset, in your light" } else { "Sunset, unfinished" }
 
-  <dialog.Dialog class="exhibit" aria-label={@title} on.close={@is_open = false}>
+  <TallDialog class="exhibit" aria-label={@title} on.close={@is_open = false}>
     <Painting/>
     <h2>{@title}</h2>
     <p class="tally">
@@ -45,7 +46,7 @@ view Exhibit() {
       <button class="ghost" on.click={ask_to_start_over()}>"Start a new painting"</button>
       <button class="primary" autofocus on.click={@is_open = false}>"Back to the sky"</button>
     </footer>
-  </dialog.Dialog>
+  </TallDialog>
 }
 
 action ask_to_start_over() {

@@ -1,11 +1,11 @@
 // How to play, and a hint for someone who's stuck.
 import icons { Icon }
-import widgets/dialog
 import widgets/shortcuts
 import ./controls { commands }
 import ./game
 import ./rules/judge { scores_for_stars }
 import ./sound { SoundSwitch }
+import ./tall_dialog { TallDialog }
 
 pub view Help() {
   var is_open = false
@@ -21,7 +21,7 @@ pub view Help() {
 }
 
 view Instructions(on.close) {
-  <dialog.Dialog class="instructions light" aria-label="How to play" on.close={on.close()}>
+  <TallDialog class="instructions light" aria-label="How to play" on.close={on.close()}>
     <h2>"How to play"</h2>
     <p>
       "Send a pulse of white sunlight into the ring round the painter, so that it arrives as the "
@@ -51,7 +51,7 @@ view Instructions(on.close) {
       <shortcuts.Sheet commands={commands}/>
     </details>
     <footer><button class="primary" on.click={on.close()}>"Got it"</button></footer>
-  </dialog.Dialog>
+  </TallDialog>
 }
 
 pub view Hint() {
