@@ -4,22 +4,37 @@ import tempfile
 
 from support.chromium import Game, serve_site
 
+# Whatever has no words and no parts can only be saying something by its color.
+PATCHES = """
+  [...document.querySelectorAll('main :is(div, span):empty')]
+    .map(it => [it.className, getComputedStyle(it).backgroundColor])
+"""
 
-def styles(game, selector, name):
-    found = f"[...document.querySelectorAll('{selector}')]"
-    return game.ask(f"{found}.map(it => getComputedStyle(it)['{name}'])")
-
+LOOKS_OF_STARS = """
+  [...document.querySelectorAll('.score .stars > span')]
+    .map(it => getComputedStyle(it)).map(style => `${style.color} ${style.opacity}`)
+"""
 
 with tempfile.TemporaryDirectory(ignore_cleanup_errors=True) as profile:
     with Game(serve_site(), profile) as game:
-        # This scores 72%, which earns no star. The second pulse takes the first one's highlight.
+        # This aim earns one star. There are two swatches, since the chosen one has its own style.
+        game.ask("""
+          for (let i = 0; i < 10; i++) document.querySelector('[aria-label="Decrease Sun"]').click()
+        """)
         for _ in range(2):
             game.send()
-        usual = styles(game, ".chip-of-paint", "background-color")
+        usual = game.ask(PATCHES)
+        assert sum("chip-of-paint" in name for name, _ in usual) == 2, usual
 
-        theme = {"forced-colors": "active", "prefers-color-scheme": "dark"}
-        features = [{"name": name, "value": value} for name, value in theme.items()]
-        game.call("Emulation.setEmulatedMedia", features=features)
-        game.wait_for("matchMedia('(forced-colors: active)').matches")
-        forced = styles(game, ".chip-of-paint", "background-color")
-        assert len(usual) == 2 and forced == usual, f"{usual} became {forced}"
+        for scheme in ["dark", "light"]:
+            theme = {"forced-colors": "active", "prefers-color-scheme": scheme}
+            features = [{"name": name, "value": value} for name, value in theme.items()]
+            game.call("Emulation.setEmulatedMedia", features=features)
+            game.wait_for(f"matchMedia('(forced-colors) and (prefers-color-scheme: {scheme})').matches")
+
+            changed = {was[0] for was, now in zip(usual, game.ask(PATCHES), strict=True) if was != now}
+            assert not changed, f"these lost their color: {sorted(changed)}"
+            sky = game.ask("getComputedStyle(document.querySelector('.stage')).backgroundColor")
+            assert sky == "rgb(10, 13, 34)", "white light needs a dark sky"
+            first, second, third = game.ask(LOOKS_OF_STARS)
+            assert first != second == third, "an earned star looks like the others"
