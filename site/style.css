@@ -137,3 +137,12 @@ dialog footer { display: flex; flex-wrap: wrap; justify-content: flex-end; gap: 
   .actions { order: -1; margin: 0 0 0.3rem }
   .easel { flex-basis: 14rem; margin-block: 0.5rem }
 }
+
+/* A high-contrast theme may recolor the words and the controls, but not the light or the paint. */
+@media (forced-colors: active) {
+  .stage, .bands, .dab, .chip-of-paint { forced-color-adjust: none }
+  .stage { background: var(--space) }
+  .tools { background: Canvas }
+  .chip-of-paint { outline: 1px solid CanvasText }
+  .stars > :not(.earned) { opacity: 0.25 }
+}

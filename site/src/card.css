@@ -54,3 +54,7 @@ svg, .blank { display: block; width: 100%; height: var(--stroke-height) }
 @media (prefers-reduced-motion: reduce) {
   .arrived { animation: none }
 }
+
+@media (forced-colors: active) {
+  .swatches [aria-pressed="true"] { color: HighlightText }
+}
