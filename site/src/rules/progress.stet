@@ -25,6 +25,11 @@ pub fn paint(book: Sketchbook, round: Round) -> Color? {
       and likeness(color, round.target()) >= 85
   }
 
+  // No swatch of the round is a better match than the one that she paints with.
+  claim if result is some(color) {
+    every swatch in book.swatches(round) { swatch.score <= likeness(color, round.target()) }
+  }
+
   best = try book.best(round)
   if stars_for(best.score) > 0 { best.color } else { none }
 }
