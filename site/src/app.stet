@@ -6,6 +6,7 @@ import ./controls { Controls, press_key }
 import ./gallery { Gallery }
 import ./game
 import ./help { Help, Hint }
+import ./rules/launch { Launch }
 import ./rules/progress
 import ./rules/rounds { Round }
 import ./rules/sketchbook { Sketchbook }
@@ -13,13 +14,16 @@ import ./space
 import ./spectrum { Spectrum }
 import ./stage { Stage }
 
-// Swatches are only ever erased once the player has agreed to it.
+// Starting over needs a yes from the player. Sending is the only other thing that saves, and it
+// can't begin a new sketchbook. One is only cut short to hide a pulse that's in the air.
 claim before game.start_over() { dialog.confirm returned true }
+claim never uses Sketchbook.new except [game.start_over, game.saved_earlier]
+claim never uses Sketchbook.as_of except [Launch.hidden_from]
 
-// Only that and sending a pulse can write to the browser's storage, by any route.
+// Only starting over and sending a pulse can write to the browser's storage, by any route.
 claim never uses Storage except [Storage.get, game.save_and_launch, game.start_over]
 
-// No pulse is played back unless it was recorded, and only the Send button and Space record one.
+// No pulse is played back unless it was recorded, and only the Send button or a key records one.
 claim before game.play_back(_) { Sketchbook.record returned _ }
 claim never uses Sketchbook.record except [game.save_and_launch]
 claim never uses game.save_and_launch except [game.send_or_hurry]
