@@ -6,7 +6,8 @@ turns it pink, while whatever it loses glows along its trail. There are eight co
 your best match for each goes into her painting of a sunset.
 
 - **Aim.** Drag the sun round its orbit, and drag anywhere else in the sky to tilt the pulse. The
-  sliders and the arrow keys do the same, and Shift takes larger steps.
+  sliders and the arrow keys do the same, and Shift takes larger steps. A slider that has the focus
+  keeps all four arrows for itself, at its own pace.
 - **Send.** Press the button or Space. Press it again to hurry the pulse along.
 - **Compare.** What arrives is brushed beside her color. 85% earns a star and a place in the
   painting, 93% earns two and 98% three. Press an earlier swatch to go back to its aim. After three
@@ -17,12 +18,27 @@ with an arrow key since. Otherwise it sends, and Enter and Tab still work from t
 dialog is open, Space works the dialog's controls and sends nothing. Closing a dialog doesn't count
 as reaching the button that opened it. One press of Space does one thing, however long it's held.
 
-Swatches are saved in the browser. The page is written in Stet, whose pages are experimental, and it
-has only been tried in Chromium.
+Swatches are saved in the browser, and outlast its being killed. If another tab starts over, a pulse
+that's in the air here goes with the rest. The page is written in Stet, whose pages are
+experimental, and it has only been tried in Chromium.
 
     stet run --watch                  # serves it at http://127.0.0.1:8080
     stet prove --thorough             # proves the claims
-    stet test --thorough --scripts    # runs the tests, which need Node 22.15 and Chromium
+    stet test --thorough --scripts    # runs the tests, which need Node 22.15, Python 3.10 and Chromium
+
+## Questions for the owner
+
+- **Should a saved swatch be trusted?** Its light is read back as it was saved. So someone who edits
+  the save can give a miss a score, and if the physics changes, old swatches keep their old light
+  beside new trails. Flying each one again would end both, but could take back stars.
+- **Should a damaged save be announced?** One attempt that can't be read hides the whole sketchbook,
+  and the page starts afresh without a word. The text is kept aside at the next save, though the
+  player has no way to get at it.
+- **Do two tabs that send at the same instant matter?** One of their swatches is lost, which takes
+  a script and not a hand. A record for each attempt would end that, but needs a new kind of save.
+- **Should she say when no one change helps?** On about one hit in 200, nearly all in Rose, two
+  mistakes make up for each other. She names the worse, and mending it alone won't raise the score.
+- **Should Shift+Space send?** It does nothing, though Shift may still be down from aiming.
 
 ## The rules that it keeps
 
@@ -56,25 +72,27 @@ saved attempt is judged afresh when it's read back, but its light is taken on tr
   moment, and puts its pulse in the air. A tab records nothing while it has a pulse in the air, and
   no pulse flies without being recorded.
 - Only the Send button and the handler of the game's keys can ask to send.
-- An attempt is saved as it leaves the sun, and shown when it lands. Leaving it out in mid-flight
-  gives just the sketchbook from before it, even if another tab has added more.
+- Leaving out an attempt that's in mid-flight gives just the sketchbook from before it, even if
+  another tab has added more.
 - Only sending and starting over can write to the browser's storage, and starting over needs a yes
-  from the player. No method of a sketchbook loses or alters an attempt.
+  from the player. Sending can't begin a new sketchbook, and no method of one loses or alters an
+  attempt.
 
 The proofs stop at the storage, whose changes a claim can't count. So it's only tested that the few
-lines of `save_and_launch` make one change, to the newest sketchbook, and that it's kept. That each
-press asks to send just once is only tested too. The tests have double clicks, held keys, a reload
-or a change of round in mid-flight, full storage, and two tabs at once. A browser has no lock on its
-storage, so two tabs that save within a few milliseconds of each other could still lose one.
+lines of `save_and_launch` make one change, to the newest sketchbook, and that it's kept. It's also
+only tested that each press asks to send just once, and that the page leaves a swatch out until its
+pulse lands, and then shows it. The tests have double clicks, held keys, a reload or a change of
+round in mid-flight, full storage, a killed browser, and a second tab that sends or starts over.
 
 It's also proved that a round has its stars exactly when it has a swatch of 85%, 93% or 98%, and
-that it has a color for the painting exactly when it has one of 85% or more, which is then such a
-swatch's color.
+that it has a color for the painting exactly when it has one of 85% or more, which is then the color
+of a best swatch.
 
-The painter's advice is proved to lead toward the haze that she mixed her color from. She never asks
-for more of something that the pulse had enough of, or for less of something that it was short of.
-Adding up what the pulse had is only tested, and so is her choice among those changes, on a sweep of
-real flights in every round. Where several things are wrong, mending one may not raise the score.
+The painter's advice is proved to lead toward the haze that she mixed her color from. She asks only
+for more of something that the pulse had less of than hers, or for less of something that it had
+more of, and she has advice whenever there's such a thing. Adding up what the pulse had is only
+tested. So is her choice among those changes: on a sweep of real flights in every round, it raises
+the score wherever one of them would.
 
 The proofs about sending, storage and starting over rest on Stet's experimental model of a page. No
 proof says what the page draws.
@@ -89,6 +107,7 @@ These are only tested:
   leaves a clicked button looking pushed down.
 - The painter's words, the gestures and keys, and what the canvas, the card, the painting and the
   bars show.
+- That dialogs open at their top on a phone, and that a high-contrast theme leaves the paint alone.
 
 The sound is only tested to turn on without an error. Nobody has listened to it.
 
@@ -109,6 +128,7 @@ The sound is only tested to turn on without an error. Nobody has listened to it.
 - `site/src/game.stet` holds the state, `space.stet` decides what each press of Space is for, and
   the other files beside them are the views. `app.stet` has the claims about the whole page.
 - `saved/` records the layout of what's kept in the browser. `stet accept` updates it.
+- `test/` has scripts for what a page test can't do: killing Chromium, and changing its theme.
 
 The page uses Stet's look, icons, dialog, tooltips and shortcuts. It leaves out extra/gestures, which
 is for panning and zooming, since a drag here follows one pointer's own position. It leaves out
