@@ -24,7 +24,7 @@ experimental, and it has only been tried in Chromium.
 
     stet run --watch                  # serves it at http://127.0.0.1:8080
     stet prove --thorough             # proves the claims
-    stet test --thorough --scripts    # runs the tests, which need Node 22.15, Python 3.10 and Chromium
+    stet test --thorough --scripts    # tests it, with Node 22.15, Python 3.10 and Chromium
 
 ## Questions for the owner
 
