@@ -1,0 +1,102 @@
+// What the page does with a save that it can't read in full.
+import test_tabs { BrowserTab, TabStorageArea, becomes_true, css, role }
+import ./helpers { attempt, open_game, readings, start_over, swatches }
+
+with test_tabs
+
+const one_lost = "1 saved swatch couldn't be read. The rest are here."
+const two_lost = "2 saved swatches couldn't be read. The rest are here."
+const all_lost = "Your saved swatches couldn't be read, so this painting starts afresh."
+
+fn notices(tab: BrowserTab) -> List<Text> { tab.texts(role(:alert)) }
+
+fn saved_text(tab: BrowserTab) -> Text { tab.stored(:unsent, "sketchbook") else panic("no save") }
+
+// Sends three pulses, of 100%, 72% and 100%, and returns the save that they leave.
+fn send_the_three(tab: BrowserTab) -> Text {
+  attempt(tab, -40, 290)
+  attempt(tab, -25, 300)
+  tab.click("Round 5: Rose")
+  attempt(tab, 26, -328)
+  saved_text(tab)
+}
+
+fn without_second_sun(text: Str) -> Text { text.replace(`"sun":335`, `"sun":999`) }
+
+fn reload_with(tab: BrowserTab, text: Str, area: TabStorageArea = :unsent) {
+  tab.store(area, "sketchbook", text)
+  tab.reload()
+}
+
+fn swatches_of(tab: BrowserTab, round: Str) -> List<Text> {
+  tab.click(round)
+  swatches(tab)
+}
+
+fn tally(tab: BrowserTab) -> List<Text> {
+  tab.click("Look at her painting")
+  words = tab.texts(css(".tally"))
+  tab.click("Back to the sky")
+  words
+}
+
+fn expect_all_but_the_second(tab: BrowserTab) {
+  expect tab.is_visible("Color 5 of 8") and readings(tab) == ["26°", "-32.8°"]
+  expect swatches(tab) == ["100"] and swatches_of(tab, "Round 1: Honey") == ["100"]
+  expect tally(tab) == ["6 of 24 stars, from 2 pulses of sunlight."]
+  expect notices(tab) == [one_lost]
+}
+
+fn expect_afresh(tab: BrowserTab) {
+  expect tab.is_visible("Color 1 of 8") and readings(tab) == ["-25°", "30.0°"]
+  expect tally(tab) == ["0 of 24 stars, from 0 pulses of sunlight."]
+  expect notices(tab) == [all_lost]
+}
+
+test "one damaged attempt is left out, and the page says so until the next send" {
+  tab = open_game()
+  damaged = without_second_sun(send_the_three(tab))
+  reload_with(tab, damaged)
+  expect_all_but_the_second(tab)
+
+  tab.reload()
+  expect notices(tab) == [one_lost] and saved_text(tab) == damaged
+  tab.press("space")
+  expect notices(tab) == []
+  expect becomes_true(10s, () => swatches(tab) == ["100", "100"])
+
+  tab.reload()
+  expect notices(tab) == [] and tally(tab) == ["6 of 24 stars, from 3 pulses of sunlight."]
+}
+
+test "the page opens at the last attempt that can be read, and counts those that can't" {
+  tab = open_game()
+  (most, _) =
+    send_the_three(tab).replace(`"honey","aim":{"sun":320`, `"teal","aim":{"sun":320`).cut_last(',')
+  reload_with(tab, most + `]}}]}`)
+  expect tab.is_visible("Color 1 of 8") and readings(tab) == ["-25°", "30.0°"]
+  expect swatches(tab) == ["72"] and swatches_of(tab, "Round 5: Rose") == []
+  expect notices(tab) == [two_lost]
+}
+
+test "a save that's cut short starts the painting afresh, and the page says so" {
+  tab = open_game()
+  whole = send_the_three(tab)
+  for size in [whole.size - 1, 60, 0] {
+    reload_with(tab, whole.first_bytes(size))
+    expect_afresh(tab)
+  }
+}
+
+test "an earlier version's damaged save is read by the same rules, and opening it saves nothing" {
+  damaged = without_second_sun(send_the_three(open_game(browser: "elsewhere")))
+  tab = open_game()
+  reload_with(tab, damaged, area: :local)
+  expect_all_but_the_second(tab)
+  expect tab.stored_keys(:unsent) == [] and tab.stored_keys(:local) == ["sketchbook"]
+
+  start_over(tab)
+  expect notices(tab) == []
+  tab.reload()
+  expect notices(tab) == [] and tally(tab) == ["0 of 24 stars, from 0 pulses of sunlight."]
+}
