@@ -100,3 +100,18 @@ test "an earlier version's damaged save is read by the same rules, and opening i
   tab.reload()
   expect notices(tab) == [] and tally(tab) == ["0 of 24 stars, from 0 pulses of sunlight."]
 }
+
+test "damage to the newer save doesn't bring back an earlier painting that was erased" {
+  earlier = send_the_three(open_game(browser: "elsewhere"))
+  tab = open_game()
+  reload_with(tab, earlier, area: :local)
+  start_over(tab)
+  attempt(tab, -25, 300)
+  expect swatches(tab) == ["72"]
+
+  newer = saved_text(tab)
+  for size in [60, 0] {
+    reload_with(tab, newer.first_bytes(size))
+    expect_afresh(tab)
+  }
+}
