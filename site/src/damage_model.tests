@@ -1,0 +1,125 @@
+// Either save can be damaged at any moment. Whatever has happened, both tabs have to show just the
+// attempts that can be read from the newest save there is, and say so if that's not all of them.
+import json
+import random
+import test_tabs { BrowserTab, TabStorageArea, becomes_true, css, role }
+import ./helpers { attempt, open_game, readings, start_over, swatches }
+import ./rules/aim { Aim, Tilt }
+import ./rules/flight { fly }
+import ./rules/rounds { Round }
+import ./rules/sketchbook { Attempt }
+
+with test_tabs
+
+type Move = send | start_over | reload | spoil_attempt | cut_short
+
+// An entry is none once it has been spoiled.
+data Save { entries: List<Attempt?> = [], is_cut: Bool = false }
+
+const spoiled: List<Text> = [
+  `{"round":"teal","aim":{"sun":0,"tilt":0}}`,
+  `{"round":"honey","aim":{"sun":360,"tilt":0}}`,
+  `{"round":"honey","aim":{"sun":0,"tilt":0},"arrival":{"bands":[1,2,3]}}`,
+  `null`,
+]
+
+fn Save.text(self, edit rng: random.Rng) -> Text {
+  entries = @entries.map(entry => if entry is some(it) {
+    json.encode(it)
+  } else {
+    spoiled[rng.below(spoiled.size)]
+  })
+
+  whole = `{"attempts":[` + entries.join(",") + `]}`
+  if @is_cut { whole.first_bytes(rng.below(whole.size)) } else { whole }
+}
+
+fn Save.readable(self) -> List<Attempt> {
+  if @is_cut { [] } else { @entries.filter_map(it => it) }
+}
+
+fn Save.notices(self) -> List<Text> {
+  lost = @entries.count(entry => entry is none)
+  if lost == 0 and not @is_cut { return [] }
+  if @readable().is_empty() {
+    return ["Your saved swatches couldn't be read, so this painting starts afresh."]
+  }
+
+  [
+    "{lost} saved {if lost == 1 { "swatch" } else { "swatches" }} couldn't be read. The rest are here.",
+  ]
+}
+
+// `save` is the newest, and `area` is where it is. The earlier version's stays in :local for good.
+type Model {
+  tabs: List<BrowserTab>,
+  save: Save = Save {},
+  area: TabStorageArea = :local,
+  pulses_sent: Int = 0,
+}
+
+// No two pulses have the same aim, so none can pass for another.
+fn Model.next_attempt(edit self) -> Attempt {
+  @pulses_sent += 1
+  aim = Aim { sun: 335, tilt: Tilt(250 + @pulses_sent * 4) }
+  Attempt { round: :honey, aim, arrival: fly(Round.honey.world, aim).arrival() }
+}
+
+fn Model.make(edit self, move: Move, edit rng: random.Rng) {
+  tab = @tabs[rng.below(@tabs.size)]
+  match move {
+    :send => {
+      sent = @next_attempt()
+      attempt(tab, sent.aim.sun_from_top(), sent.aim.tilt)
+      (@save, @area) = (Save { entries: (@save.readable() + [sent]).map(it => some(it)) }, :unsent)
+    }
+    :start_over => {
+      start_over(tab)
+      (@save, @area) = (Save {}, :unsent)
+    }
+    :reload => {
+      tab.reload()
+      tilt = @save.readable().last()?.aim.tilt else 300
+      expect readings(tab) == ["-25°", "{tilt / 10}.{tilt % 10}°"]
+    }
+    :spoil_attempt => {
+      if @save.entries.is_empty() { return }
+      @save.entries[rng.below(@save.entries.size)] = none
+      @store_and_reload(edit rng)
+    }
+    :cut_short => {
+      @save.is_cut = true
+      @store_and_reload(edit rng)
+    }
+  }
+}
+
+fn Model.store_and_reload(self, edit rng: random.Rng) {
+  @tabs[0].store(@area, "sketchbook", @save.text(edit rng))
+  for tab in @tabs { tab.reload() }
+}
+
+fn Model.expect_shown(self) {
+  scores: List<Text> =
+    @save.readable().map(it => if it.arrival is none { "miss" } else { "{it.swatch().score}" })
+
+  for tab in @tabs {
+    expect swatches(tab) == scores
+    expect tab.texts(role(:alert)) == @save.notices()
+  }
+}
+
+test "whatever is damaged, the page shows all that's left and no more, and says what's missing" {
+  set_time_limit(5m)
+  var rng = random.new(each(1, 2, 3)), model = Model { tabs: [open_game(), open_game()] }
+  for _ in 0..5 { model.save.entries.push(model.next_attempt()) }
+  model.store_and_reload(edit rng)
+  model.expect_shown()
+
+  // Sends come oftenest, so that there's something to lose.
+  moves: List<Move> = Move.all + [:send, :send, :spoil_attempt]
+  for _ in 0..20 {
+    model.make(moves[rng.below(moves.size)], edit rng)
+    model.expect_shown()
+  }
+}
