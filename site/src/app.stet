@@ -6,9 +6,11 @@ import ./controls { Controls, press_key }
 import ./gallery { Gallery }
 import ./game
 import ./help { Help, Hint }
+import ./notice { Notice }
 import ./rules/launch { Launch }
 import ./rules/progress
 import ./rules/rounds { Round }
+import ./rules/save
 import ./rules/sketchbook { Sketchbook }
 import ./space
 import ./spectrum { Spectrum }
@@ -19,6 +21,10 @@ import ./stage { Stage }
 claim before game.start_over() { dialog.confirm returned true }
 claim never uses Sketchbook.new except [game.start_over, game.saved_earlier]
 claim never uses Sketchbook.as_of except [Launch.hidden_from]
+
+// Attempts are left out only as a save is read.
+claim never uses Sketchbook.salvaged except [save.read]
+claim never uses save.read except [game.saved, game.saved_earlier]
 
 // Only starting over and sending a pulse can write to the browser's storage, by any route.
 claim never uses Storage except [Storage.get, game.save_and_launch, game.start_over]
@@ -38,6 +44,7 @@ view Page() {
     <Spectrum/>
     <Help/>
     <div class="studio light">
+      <Notice/>
       <RoundPicker/>
       <h2 class="round-title">
         {game.round.title} <small>"Color {game.round.number()} of {Round.all.size}"</small>

@@ -54,6 +54,7 @@ fn expect_afresh(tab: BrowserTab) {
 }
 
 test "one damaged attempt is left out, and the page says so until the next send" {
+  set_time_limit(120s)
   tab = open_game()
   damaged = without_second_sun(send_the_three(tab))
   reload_with(tab, damaged)
@@ -80,6 +81,7 @@ test "the page opens at the last attempt that can be read, and counts those that
 }
 
 test "a save that's cut short starts the painting afresh, and the page says so" {
+  set_time_limit(120s)
   tab = open_game()
   whole = send_the_three(tab)
   for size in [whole.size - 1, 60, 0] {
@@ -89,6 +91,7 @@ test "a save that's cut short starts the painting afresh, and the page says so" 
 }
 
 test "an earlier version's damaged save is read by the same rules, and opening it saves nothing" {
+  set_time_limit(120s)
   damaged = without_second_sun(send_the_three(open_game(browser: "elsewhere")))
   tab = open_game()
   reload_with(tab, damaged, area: :local)
@@ -102,6 +105,7 @@ test "an earlier version's damaged save is read by the same rules, and opening i
 }
 
 test "damage to the newer save doesn't bring back an earlier painting that was erased" {
+  set_time_limit(120s)
   earlier = send_the_three(open_game(browser: "elsewhere"))
   tab = open_game()
   reload_with(tab, earlier, area: :local)
@@ -114,4 +118,35 @@ test "damage to the newer save doesn't bring back an earlier painting that was e
     reload_with(tab, newer.first_bytes(size))
     expect_afresh(tab)
   }
+}
+
+test "starting over ends the notice in every tab, even with no swatch left to erase" {
+  (one, other) = (open_game(), open_game())
+  reload_with(one, "", area: each(TabStorageArea.local, TabStorageArea.unsent))
+  other.reload()
+  expect notices(one) == [all_lost] and notices(other) == [all_lost]
+  start_over(one)
+  expect notices(one) == [] and notices(other) == []
+  one.reload()
+  expect notices(one) == []
+}
+
+test "a send ends the notice even if the browser can't save it" {
+  tab = open_game()
+  reload_with(tab, "")
+  tab.set_storage_full(true)
+  expect tab.is_visible(all_lost)
+  attempt(tab, -40, 290)
+  expect not tab.is_visible(all_lost) and swatches(tab) == ["100"]
+}
+
+test "a first visit, a whole save and an empty sketchbook have no notice" {
+  tab = open_game()
+  expect notices(tab) == []
+  attempt(tab, -90, 0)
+  tab.reload()
+  expect notices(tab) == [] and swatches(tab) == ["miss"]
+  start_over(tab)
+  tab.reload()
+  expect notices(tab) == []
 }

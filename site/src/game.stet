@@ -6,6 +6,7 @@ import ./rules/flight { fly }
 import ./rules/launch { Launch }
 import ./rules/progress
 import ./rules/rounds { Round, opening_aim, solution }
+import ./rules/save
 import ./rules/sketchbook { Attempt, Sketchbook }
 
 const steps_a_second = 85.0
@@ -14,11 +15,13 @@ const old_trails_shown = 4
 const attempts_before_hint = 3
 
 // Earlier versions of the page saved here. It's only read, until there's a save in the new place.
-live saved_earlier = storage.slot("sketchbook", Sketchbook())
+live saved_earlier = storage.slot("sketchbook", Sketchbook(), from_text: save.read)
 
 live saved = storage.slot(
   "sketchbook",
   @saved_earlier.value,
+  from_text: save.read,
+  to_text: save.write,
   area: :unsent,
   on.outside_change: forget_if_erased(),
 )
@@ -73,6 +76,7 @@ pub live old_trails = @attempts[max(@attempts.size - old_trails_shown, 0)..].map
 )
 
 pub live is_new = @saved.value.attempts.is_empty()
+pub live lost = @saved.value.lost
 
 // A hint gives away where the sun stands in this aim, and leaves its tilt to be found.
 pub live hint = if @hinted_rounds.has(@round) { some(solution(@round)) } else { none }

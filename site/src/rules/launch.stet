@@ -15,7 +15,9 @@ pub fn Launch.new(edit book: Sketchbook, round: Round, aim: Aim) -> Launch {
 
   // Until it lands, the player sees just what there was before, whatever another tab adds.
   claim every later: Sketchbook {
-    if later.attempts.starts_with(book.attempts) { result.hidden_from(later) == old book }
+    if later.attempts.starts_with(book.attempts) {
+      result.hidden_from(later).attempts == old book.attempts
+    }
   }
 
   attempts_before = book.attempts.size

@@ -1,0 +1,61 @@
+import json
+import ./aim { Aim }
+import ./light { Light }
+import ./sketchbook { Attempt, Sketchbook }
+
+const miss = Attempt { round: :rose, aim: Aim { sun: 0, tilt: -600 }, arrival: none }
+
+const hit = Attempt {
+  round: :honey,
+  aim: Aim { sun: 359, tilt: 600 },
+  arrival: Light { bands: [0, 1, 2, 3, 4, 5, 10_000_000] },
+}
+
+// The attempts that are read, and how many are lost.
+fn outcome(text: Str) -> (List<Attempt>, Int) {
+  book = read(text) else panic("every text is read as something")
+  (book.attempts, book.lost)
+}
+
+fn save_of(entries: [Text]) -> Text { `{"attempts":[` + entries.join(",") + `]}` }
+
+test "a whole save loses nothing, however it's spaced" (book: Sketchbook) {
+  expect outcome(write(book)) == (book.attempts, 0)
+  expect outcome(json.pretty(write(book))) == (book.attempts, 0)
+}
+
+fn not_attempts() -> List<Text> {
+  changes: List<(Text, Text)> = [
+    (`"honey"`, `"teal"`), (`"honey"`, `0`), (`"round":"honey",`, ""),
+    (`359`, `360`), (`359`, `-1`), (`359`, `35.9`), (`359`, `"359"`), (`359`, `1e999`),
+    (`600`, `601`), (`600`, `-601`), (`600`, `null`), (`,"tilt":600`, ""),
+    (`[0,`, `[-1,`), (`[0,`, `[`), (`[0,`, `[0,0,`), (`10000000`, `10000001`), (`"bands"`, `"b"`),
+  ]
+
+  others: List<Text> = [`null`, `7`, `"honey"`, `{}`, "[{json.encode(hit)}]"]
+  changes.map(((from, to)) => json.encode(hit).replace(from, to))
+    + others
+    + ["[".repeat(5000) + "]".repeat(5000)]
+}
+
+test "whatever isn't an attempt is left out alone, wherever it is" {
+  var entries = [hit, miss, hit].map(it => json.encode(it))
+  entries.insert(each(0..=3), each(not_attempts()))
+  expect outcome(save_of(entries)) == ([hit, miss, hit], 1)
+}
+
+test "any number of attempts can be lost, and the rest keep their order" (saved: List<Attempt?>) {
+  entries = saved.map(entry => if entry is some(it) { json.encode(it) } else { "0" })
+  expect outcome(save_of(entries)) == (saved.filter_map(it => it), saved.count(it => it is none))
+}
+
+test "a save that's cut short anywhere has nothing that can be read" {
+  whole = save_of([hit, miss, hit].map(it => json.encode(it)))
+  expect outcome(whole.first_bytes(each(0..whole.size))) == ([], 1)
+}
+
+test "a save with no list of attempts is damaged, and isn't taken for an empty one" {
+  misnamed = save_of([json.encode(hit)]).replace("attempts", "atempts")
+  expect outcome(each(misnamed[..], `{}`, `[]`, `null`, `{"attempts":7}`, `{"attempts":null}`))
+    == ([], 1)
+}
