@@ -21,6 +21,11 @@ body { margin: 0; background: var(--space) }
   background: radial-gradient(circle at 35% 50%, #141a40, var(--space) 60%);
 }
 
+/* The notice takes its room from the sky, so the studio's controls stay put when it goes. */
+.outdoors { grid-area: sky; display: grid; grid-template: "notice" auto "sky" minmax(0, 1fr) / minmax(0, 1fr) }
+
+.notice { grid-area: notice; margin: 0; padding: 0.6rem 1.5rem; background: #f6cb79; color: var(--ink) }
+
 .masthead {
   grid-area: sky;
   place-self: start;
@@ -120,6 +125,7 @@ dialog footer { display: flex; flex-wrap: wrap; justify-content: flex-end; gap: 
 /* In a small sky, the things in its corners shrink so as to stay off the orbit. */
 @media (width < 64rem), (height < 38rem) {
   :root { --stroke-height: 4rem }
+  .notice { padding: 0.4rem 0.8rem; font-size: 0.85rem; line-height: 1.3 }
   .masthead { padding: 0.6rem 0.8rem }
   .masthead h1 { font-size: 0.9rem }
   .masthead em { font-size: 1.1rem }

@@ -37,14 +37,16 @@ claim never uses game.send_or_hurry except [controls.SendButton, press_key]
 
 view Page() {
   <main class="game dark" on.mount={space.listen()} on.keydown={press_key(event)}>
-    <header class="masthead">
-      <h1>"Aim for " <em>"That Orange"</em></h1>
-    </header>
-    <Stage/>
-    <Spectrum/>
-    <Help/>
-    <div class="studio light">
+    <div class="outdoors">
       <Notice/>
+      <header class="masthead">
+        <h1>"Aim for " <em>"That Orange"</em></h1>
+      </header>
+      <Stage/>
+      <Spectrum/>
+      <Help/>
+    </div>
+    <div class="studio light">
       <RoundPicker/>
       <h2 class="round-title">
         {game.round.title} <small>"Color {game.round.number()} of {Round.all.size}"</small>

@@ -1,9 +1,27 @@
 // Tells the player when the page is without something that they had saved.
+import browser
 import ./game
 
 pub view Notice() {
-  if game.lost == 0 { return }
-  <p class="notice" role="alert">
+  if game.lost > 0 { <Alert/> }
+}
+
+view Alert() {
+  var is_redrawn = false
+
+  task make_known {
+    // Until it has loaded, the browser keeps going back to where the page was scrolled before.
+    if document.ready_state != :complete { await Window.wait_for(["load"]) }
+    _ = await Window.next_frame()
+    Window.scroll_into_view("notice")
+
+    // A screen reader may pass over an alert that comes with the page, but not one that comes
+    // later.
+    await sleep(1s)
+    @is_redrawn = true
+  }
+
+  <p id="notice" class="notice" role="alert" key={@is_redrawn}>
     if game.is_new {
       "Your saved swatches couldn't be read, so this painting starts afresh."
     } else {
