@@ -150,3 +150,17 @@ test "a first visit, a whole save and an empty sketchbook have no notice" {
   tab.reload()
   expect notices(tab) == []
 }
+
+test "an attempt that isn't even JSON any more is left out alone" {
+  set_time_limit(120s)
+  tab = open_game()
+  reload_with(tab, send_the_three(tab).replace(`"sun":335`, `"sun":3x5`))
+  expect_all_but_the_second(tab)
+}
+
+test "a hit whose light has lost its name isn't passed off as a miss" {
+  tab = open_game()
+  attempt(tab, -40, 290)
+  reload_with(tab, saved_text(tab).replace("arrival", "arival"))
+  expect_afresh(tab)
+}
