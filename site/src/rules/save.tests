@@ -59,3 +59,47 @@ test "a save with no list of attempts is damaged, and isn't taken for an empty o
   expect outcome(each(misnamed[..], `{}`, `[]`, `null`, `{"attempts":7}`, `{"attempts":null}`))
     == ([], 1)
 }
+
+// Each way of dropping one character, or of putting a stray one before it or in its place.
+fn slips_of(text: Str) -> List<Text> {
+  var slips = List<Text>()
+  for at in 0..text.size {
+    for stray in ["", "x", "7", `"`, ",", ":", `{`, `}`, "[", "]"] {
+      slips.push(text[..at] + stray + text[at + 1..])
+      slips.push(text[..at] + stray + text[at..])
+    }
+  }
+
+  slips
+}
+
+test "a slip anywhere in one attempt leaves the others alone, and loses nothing unannounced" {
+  saved = [hit, miss, hit, miss, miss, hit][..each(5, 6)]
+  at = each(0..saved.size)
+  (earlier, later) = (saved[..at], saved[at + 1..])
+  var entries = saved.map(it => json.encode(it))
+  for slip in slips_of(entries[at]) {
+    entries[at] = slip
+    (attempts, lost) = outcome(save_of(entries))
+    expect attempts.starts_with(earlier) and attempts.ends_with(later)
+
+    // A slip in a number may leave a fair attempt, but none can turn a hit into a miss.
+    match attempts[earlier.size..attempts.size - later.size] {
+      [] => expect lost == 1
+      [kept] => expect (kept.arrival is none) == (saved[at].arrival is none)
+      else => panic("one attempt has become several")
+    }
+  }
+}
+
+test "however much of one attempt is gone, the others are read" {
+  var entries = [hit, miss, hit, hit].map(it => json.encode(it))
+  at = each(0..entries.size)
+  (whole, others) = (entries[at], [hit, miss, hit, hit][..at] + [hit, miss, hit, hit][at + 1..])
+  for size in 0..whole.size {
+    for rest in [whole[..size], whole[whole.size - size..]] {
+      entries[at] = rest
+      expect outcome(save_of(entries)) == (others, 1)
+    }
+  }
+}
