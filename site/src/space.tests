@@ -152,11 +152,45 @@ test "Space sends after a click on the button that Tab had reached" {
   expect swatches(tab) == ["72"] and readings(tab) == ["-25°", "30.1°"]
 }
 
-test "Space with Shift still held doesn't press a button that was clicked" {
+test "Space sends while Shift is still down from aiming" {
+  tab = open_game()
+  tab.key_down("shift")
+  tab.press("left")
+  press_space_and_wait(tab)
+  expect swatches(tab) == ["86"] and readings(tab) == ["-35°", "30.0°"]
+}
+
+test "Shift+Space sends and hurries, and doesn't press a button that was clicked" {
   tab = open_game()
   tab.click("Increase Tilt")
+  for _ in 0..2 {
+    tab.press("shift+space")
+    expect is_flying(tab)
+  }
+
+  // This flight takes 1.8 seconds, or 0.3 if it's hurried.
+  wait(1s)
+  expect swatches(tab) == ["72"] and readings(tab) == ["-25°", "30.1°"]
+}
+
+test "Shift+Space presses a button that Tab reached, and sends nothing" {
+  tab = open_game()
+  tab.click("Decrease Sun")
+  for _ in 0..2 { tab.press("tab") }
+  expect tab.is_focused("Increase Sun") and readings(tab) == ["-26°", "30.0°"]
   tab.press("shift+space")
-  expect not is_flying(tab) and readings(tab) == ["-25°", "30.1°"]
+  expect not is_flying(tab) and swatches(tab) == [] and readings(tab) == ["-25°", "30.0°"]
+}
+
+test "Space with Ctrl, Alt or Meta sends nothing, with or without Shift" {
+  tab = open_game()
+  for modifier in ["ctrl", "alt", "meta"] {
+    for key in ["space", "shift+space"] { tab.press("{modifier}+{key}") }
+  }
+
+  expect not is_flying(tab)
+  tab.press("space")
+  expect is_flying(tab)
 }
 
 fn pushed_down(tab: BrowserTab) -> Int { tab.count(css("button:active")) }
