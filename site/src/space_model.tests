@@ -1,6 +1,7 @@
 // Whatever the player has done, a press of Space does just one of two things: what Enter would do,
 // or what the Send button would. These tests play in two browsers at once. One gets Space, its twin
 // gets whichever of those the rules call for, and the two have to go on showing the same page.
+// Shift may be down for any part of the press, and the twin never hears of it.
 import json
 import random
 import test_tabs { BrowserTab, css, role, wait }
@@ -23,6 +24,9 @@ table Key  | chord: Str {
 
 // A click's number picks one of the buttons that are within reach, so new buttons are tried too.
 type Move = click(Pointer, Int) | key(Key) | pause
+
+// Whether Shift is down as Space goes down, as it repeats, and as it comes up.
+data Shift { at_start: Bool = false, at_repeat: Bool = false, at_end: Bool = false }
 
 type Twins { player: BrowserTab, twin: BrowserTab, is_tabbing: Bool = false }
 
@@ -91,9 +95,11 @@ fn Twins.make(edit self, move: Move) {
 
 // A button is pressed as Space is let go, so it's only a press that sends which is held through a
 // move here.
-fn Twins.press_space(edit self, meanwhile: Move? = none) {
+fn Twins.press_space(edit self, shift: Shift = Shift {}, meanwhile: Move? = none) {
   is_for_button = @is_in_dialog() or (@is_tabbing and @twin.count(css("button:focus")) == 1)
+  @move_shift(false, shift.at_start)
   @player.key_down("space")
+  @move_shift(shift.at_start, false)
   if is_for_button {
     @twin.press("enter")
   } else {
@@ -101,8 +107,16 @@ fn Twins.press_space(edit self, meanwhile: Move? = none) {
     if meanwhile is some(move) { @make(move) }
   }
 
+  @move_shift(false, shift.at_repeat)
   @player.key_repeat("space")
+  @move_shift(shift.at_repeat, shift.at_end)
   @player.key_up("space")
+  @move_shift(shift.at_end, false)
+}
+
+fn Twins.move_shift(self, was_down: Bool, is_down: Bool) {
+  if is_down == was_down { return }
+  if is_down { @player.key_down("shift") } else { @player.key_up("shift") }
 }
 
 // The page and its focus. The tooltip is left out, since any key can bring one up.
@@ -139,14 +153,19 @@ fn draw_move(edit rng: random.Rng) -> Move {
   }
 }
 
+fn draw_shift(edit rng: random.Rng) -> Shift {
+  Shift { at_start: rng.below(2) == 0, at_repeat: rng.below(2) == 0, at_end: rng.below(2) == 0 }
+}
+
 // Opening two browsers is slow, so these are a few long sessions in place of many short ones.
 test "any mix of clicks and keys leaves Space doing the one thing that it should" {
   set_time_limit(5m)
-  var rng = random.new(each(1, 2, 3)), twins = Twins()
+  seed = each(1, 2, 3)
+  var rng = random.new(seed), shift_rng = random.new(seed + 3), twins = Twins()
   for _ in 0..80 {
     match rng.below(6) {
-      0 => twins.press_space()
-      1 => twins.press_space(meanwhile: draw_move(edit rng))
+      0 => twins.press_space(shift: draw_shift(edit shift_rng))
+      1 => twins.press_space(shift: draw_shift(edit shift_rng), meanwhile: draw_move(edit rng))
       else => twins.make(draw_move(edit rng))
     }
 
