@@ -10,6 +10,7 @@ pub type Order = send | sun(i16) | tilt(i16)
 
 pub const commands: List<Command<Order>> = [
   Command { id: :send, label: "Send a pulse, or hurry it", keys: "space" },
+  Command { id: :send, label: "Send or hurry, with Shift still down", keys: "shift+space" },
   Command { id: :sun(1), label: "Sun clockwise", keys: "right" },
   Command { id: :sun(-1), label: "Sun counterclockwise", keys: "left" },
   Command { id: :tilt(1), label: "Tilt up", keys: "up" },
