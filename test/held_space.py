@@ -42,5 +42,6 @@ with tempfile.TemporaryDirectory(ignore_cleanup_errors=True) as profile:
         game.wait_for_swatches(2)
         game.ask("dispatchEvent(new Event('blur'))")
         down(SPACE, WITH_META)
-        down(SPACE)
+        down(SHIFT, WITH_SHIFT)
+        down(SPACE, WITH_SHIFT)
         game.wait_for_swatches(3)

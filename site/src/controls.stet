@@ -27,7 +27,7 @@ pub fn press_key(event: KeyEvent) {
   if event.key == " " and not space.is_for_game { return }
 
   match order_for(event) else return {
-    :send => if not event.repeat { game.send_or_hurry() }
+    :send => if not space.is_repeat(event.repeat) { game.send_or_hurry() }
     :sun(degrees) => aim_by_key(sun: degrees)
     :tilt(tenths) => aim_by_key(tilt: tenths)
   }
