@@ -16,7 +16,8 @@ your best match for each goes into her painting of a sunset.
 Space presses a button only if you reached it by the keyboard, and haven't clicked, tapped or aimed
 with an arrow key since. Otherwise it sends, and Enter and Tab still work from that button. While a
 dialog is open, Space works the dialog's controls and sends nothing. Closing a dialog doesn't count
-as reaching the button that opened it. One press of Space does one thing, however long it's held.
+as reaching the button that opened it. Shift+Space does just what Space would. One press does one
+thing, however long it's held, and whatever Shift does meanwhile.
 
 Swatches are saved in the browser, and outlast its being killed. If another tab starts over, a pulse
 that's in the air here goes with the rest. The page is written in Stet, whose pages are
@@ -26,19 +27,28 @@ experimental, and it has only been tried in Chromium.
     stet prove --thorough             # proves the claims
     stet test --thorough --scripts    # tests it, with Node 22.15, Python 3.10 and Chromium
 
-## Questions for the owner
+## A damaged save
 
-- **Should a saved swatch be trusted?** Its light is read back as it was saved. So someone who edits
-  the save can give a miss a score, and if the physics changes, old swatches keep their old light
-  beside new trails. Flying each one again would end both, but could take back stars.
-- **Should a damaged save be announced?** One attempt that can't be read hides the whole sketchbook,
-  and the page starts afresh without a word. The text is kept aside at the next save, though the
-  player has no way to get at it.
-- **Do two tabs that send at the same instant matter?** One of their swatches is lost, which takes
-  a script and not a hand. A record for each attempt would end that, but needs a new kind of save.
-- **Should she say when no one change helps?** On about one hit in 200, nearly all in Rose, two
-  mistakes make up for each other. She names the worse, and mending it alone won't raise the score.
-- **Should Shift+Space send?** It does nothing, though Shift may still be down from aiming.
+- An attempt whose round, aim or light can't be read is left out, and the others keep their order,
+  color and score. The page opens at the last of those, and says how many it couldn't read.
+- If none can be read, or the save is cut short or has no list of attempts, the painting starts
+  afresh and the page says so.
+- The notice is above the sky. It stays, through reloads too, until the next send or start over in
+  any tab. That send saves the attempts that could be read. Opening the page saves nothing.
+- An earlier version's save stands in only while there's no newer one, whole or damaged. It's read
+  by the same rules.
+
+## Limits
+
+- Saved light is trusted, so a star that was earned is never taken back. Someone who edits their own
+  save can give a miss a score, and damage that leaves a fair attempt isn't noticed.
+- Two tabs that send within a few milliseconds of each other may lose one swatch.
+- Where no one change would help, she still names the worse mistake. That's about one hit in 200,
+  nearly all in Rose.
+- In a save that's no longer JSON, attempts are told apart by how they begin and end, so the count
+  of those that are lost can be off. Two kinds of damage there look just like others, and cost more
+  than their own attempt. A last attempt that stops in its last band is taken for a save that's cut
+  short, and a hit with nothing left but its light takes along a miss that's just before it.
 
 ## The rules that it keeps
 
@@ -84,6 +94,18 @@ only tested that each press asks to send just once, and that the page leaves a s
 pulse lands, and then shows it. The tests have double clicks, held keys, a reload or a change of
 round in mid-flight, full storage, a killed browser, and a second tab that sends or starts over.
 
+**Damage to one saved attempt never removes, reorders or changes another, and never brings back a
+swatch that was erased. When the page opens without something that was saved, it says so.** These
+are proved:
+
+- Once a save's attempts have been told apart, each one that could be read is kept as it is and in
+  its place, and each one that couldn't is counted. Recording an attempt clears that count.
+- Every text is read as some sketchbook, so none can be taken for a missing save.
+
+Telling the attempts apart and reading each one are only tested, with every cut and a range of
+one-character slips at every place in an attempt. So are which save stands in, and the notice, in
+random mixes of damage, sends, reloads and fresh starts in two tabs.
+
 It's also proved that a round has its stars exactly when it has a swatch of 85%, 93% or 98%, and
 that it has a color for the painting exactly when it has one of 85% or more, which is then the color
 of a best swatch.
@@ -103,10 +125,12 @@ These are only tested:
   that a pulse never jumps or stalls.
 - That every color can be matched at 100%, and that a slightly unsteady hand still earns a star.
 - Whether Space sends or presses, after a click or a tap on each button of the main screen, and in
-  random mixes of clicks and keys. Sending with it never changes the aim or the round, and never
-  leaves a clicked button looking pushed down.
+  random mixes of clicks and keys, with Shift down for any part of the press. Sending with it never
+  changes the aim or the round, and never leaves a clicked button looking pushed down.
 - The painter's words, the gestures and keys, and what the canvas, the card, the painting and the
   bars show.
+- That the notice is in view on a desktop and a phone, covers no control and takes no focus. It's
+  marked as an alert, but nobody has heard it in a screen reader.
 - That dialogs open at their top on a phone, and that a high-contrast theme leaves the paint alone.
 
 The sound is only tested to turn on without an error. Nobody has listened to it.
@@ -122,14 +146,16 @@ The sound is only tested to turn on without an error. Nobody has listened to it.
 
 ## The code
 
-- `site/src/rules/` has the light, the world, the flight, the judging, the advice, the sketchbook
-  and the launch of a pulse, with their claims. It has no vars or views.
+- `site/src/rules/` has the light, the world, the flight, the judging, the advice, the sketchbook,
+  the reading of a save and the launch of a pulse, with their claims. It has no vars or views.
 - `site/src/paint/` draws on the canvas.
 - `site/src/game.stet` holds the state, `space.stet` decides what each press of Space is for, and
   the other files beside them are the views. `app.stet` has the claims about the whole page.
 - `saved/` records the layout of what's kept in the browser. `stet accept` updates it.
-- `test/` has scripts for what a page test can't do: killing Chromium, and changing its theme.
+- `test/` has scripts for what a page test can't do: killing Chromium, changing its theme, and
+  repeating a key without marking it as a repeat.
 
 The page uses Stet's look, icons, dialog, tooltips and shortcuts. It leaves out extra/gestures, which
 is for panning and zooming, since a drag here follows one pointer's own position. It leaves out
-toasts too, since the painter's remark belongs beside the swatch and should stay there.
+toasts too, since the painter's remark belongs beside the swatch and should stay there. The
+notice of a damaged save isn't one either, since a toast can be dismissed and may cover a control.
