@@ -3,15 +3,15 @@
 A painter on a tiny planet has mixed a color. Send her a pulse of white sunlight that arrives as
 exactly that color. Air takes its blue and bends its path, dust dims it, lakes reflect it and ozone
 turns it pink, while whatever it loses glows along its trail. There are eight colors to find, and
-your best match for each goes into her painting of a sunset.
+your best match for each goes into her painting of a sunset. A hundred studies follow.
 
 - **Aim.** Drag the sun round its orbit, and drag anywhere else in the sky to tilt the pulse. The
   sliders and the arrow keys do the same, and Shift takes larger steps. A slider that has the focus
   keeps all four arrows for itself, at its own pace.
 - **Send.** Press the button or Space. Press it again to hurry the pulse along.
 - **Compare.** What arrives is brushed beside her color. 85% earns a star and a place in the
-  painting, 93% earns two and 98% three. Press an earlier swatch to go back to its aim. After three
-  tries at a color she offers a hint.
+  painting, 93% earns two and 98% three. Her request stays in view, with her remark. Press an
+  earlier swatch to go back to its aim. After three tries at a color she offers a hint.
 
 Space presses a button only if you reached it by the keyboard, and haven't clicked, tapped or aimed
 with an arrow key since. Otherwise it sends, and Enter and Tab still work from that button. While a
@@ -19,18 +19,37 @@ dialog is open, Space works the dialog's controls and sends nothing. Closing a d
 as reaching the button that opened it. Shift+Space does just what Space would. One press does one
 thing, however long it's held, and whatever Shift does meanwhile.
 
-Swatches are saved in the browser, and outlast its being killed. If another tab starts over, a pulse
-that's in the air here goes with the rest. The page is written in Stet, whose pages are
-experimental, and it has only been tried in Chromium.
+Swatches are saved in the browser, and outlast its being killed. If another tab starts over, a
+round's pulse that's in the air here goes with the rest. The page is written in Stet, whose pages
+are experimental, and it has only been tried in Chromium.
 
     stet run --watch                  # serves it at http://127.0.0.1:8080
     stet prove --thorough             # proves the claims
     stet test --thorough --scripts    # tests it, with Node 22.15, Python 3.10 and Chromium
 
+## Studies
+
+A study is a single color with a sky of its own. They're numbered 1 to 100, and a number means the
+same sky and color for everyone. One plays as a round does, and is saved as a round is.
+
+- Her color is one that some aim really brings her. Her request names each of dust, a lake, ozone
+  and dense air that this aim's light meets, in the order that it meets them, and no other.
+- With the sun where her hint says, some tilt scores 100%, and every tilt within 1.0° of it earns a
+  star. A study opens at its last attempt's aim, or else at -50°, 0.0°, which never earns one.
+- "Studies", by the eight colors and on the finished painting, opens a sheet of them all. Once a
+  study has a star, "Next color" opens the next that has none, going round from 100 to 1, or else
+  the sheet.
+- While Study 17 is open, the address ends in `#study-17`, and that address opens it. With no study
+  in the address, the page opens at the last attempt. Moving about adds nothing to the history.
+- If anything else follows `#study-`, the page opens at the last attempt too, and says "There's no
+  such study." until the next send, or the next move to a round or a study.
+- The painting, its stars and its pulses come from the eight rounds alone. Starting a new one erases
+  only their swatches, and a study's pulse that's in the air in another tab flies on.
+
 ## A damaged save
 
-- An attempt whose round, aim or light can't be read is left out, and the others keep their order,
-  color and score. The page opens at the last of those, and says how many it couldn't read.
+- An attempt whose round or study, aim or light can't be read is left out, and the others keep their
+  order, color and score. The page opens at the last of those, and says how many it couldn't read.
 - If none can be read, or the save is cut short or has no list of attempts, the painting starts
   afresh and the page says so.
 - The notice is above the sky. It stays, through reloads too, until the next send or start over in
