@@ -4,7 +4,8 @@ import ./game
 import ./paint/beam
 import ./paint/camera { Camera }
 import ./paint/guides
-import ./paint/pen { fresh_pen }
+import ./paint/labels { label_on_orbit }
+import ./paint/pen { caption, fresh_pen }
 import ./paint/scenery { draw_scenery }
 import ./rules/aim { Aim }
 
@@ -92,7 +93,7 @@ view Scenery() {
     for flight in game.old_trails { guides.draw_old_trail(pen, flight) }
     if game.hint is some(hint) { guides.draw_hint(pen, @camera, hint.origin()) }
     if game.is_new {
-      guides.label_on_orbit(pen, @camera, "drag me", game.aim.origin())
+      caption(pen, @camera, label_on_orbit("drag me", game.aim.origin()))
     }
   }
 

@@ -2,9 +2,9 @@
 import browser
 import colors
 import ../rules/flight { Flight }
-import ../rules/vector { Vector, polar }
-import ../rules/world { orbit_radius }
+import ../rules/vector { Vector }
 import ./camera { Camera }
+import ./labels { label_on_orbit }
 import ./pen { Pen, caption, dashed_circle, disc, faded, line }
 
 // The dots stop well short of a long path's end, so there's something left to find out.
@@ -30,10 +30,5 @@ pub fn draw_old_trail(pen: Pen, flight: Flight) {
 pub fn draw_hint(pen: Pen, camera: Camera, sun: Vector) {
   disc(pen, sun, 7.0, "#f59a2e")
   dashed_circle(pen, sun, 24.0, 6.0, "#f59a2e")
-  label_on_orbit(pen, camera, "her sun", sun)
-}
-
-// The words go beside the place and a little inside the orbit, clear of the dots and the edges.
-pub fn label_on_orbit(pen: Pen, camera: Camera, words: Str, at: Vector) {
-  caption(pen, camera, words, polar(at.bearing() - 12.0, orbit_radius - 28.0), "#ffe9c4")
+  caption(pen, camera, label_on_orbit("her sun", sun))
 }

@@ -4,6 +4,7 @@ import colors { Color }
 import math { tau }
 import ../rules/vector { Vector }
 import ./camera { Camera }
+import ./labels { Label, font_size }
 
 pub type Pen = CanvasRenderingContext2D
 
@@ -78,16 +79,15 @@ pub fn glow(pen: Pen, center: Vector, radius: F64, color: Color, opacity: F64) {
   pen.fill_rect(center.x - radius, center.y - radius, 2.0 * radius, 2.0 * radius)
 }
 
-// Words keep a size that can be read, however small the world is drawn.
-pub fn caption(pen: Pen, camera: Camera, words: Str, at: Vector, style: Str) {
+pub fn caption(pen: Pen, camera: Camera, label: Label) {
   pen.save()
-  pen.font = "italic {max(19.0, 12.0 / camera.scale()).to_fixed(1)}px Georgia, serif"
+  pen.font = "italic {font_size(camera).to_fixed(1)}px Georgia, serif"
   pen.text_align = :center
   pen.text_baseline = :middle
   pen.shadow_color = "rgb(8 10 28 / 0.9)"
   pen.shadow_blur = 5
-  pen.fill_style = style
-  pen.fill_text(words, at.x, at.y)
+  pen.fill_style = label.style
+  pen.fill_text(label.words, label.at.x, label.at.y)
   pen.restore()
 }
 

@@ -4,8 +4,7 @@ import colors
 import random
 import ../rules/vector { Vector, polar, turn_between }
 import ../rules/world { Arc, World, planet_radius }
-import ./camera { Camera }
-import ./pen { Pen, caption, glow, line, outline, polygon, xy }
+import ./pen { Pen, glow, line, outline, polygon, xy }
 
 const field_colors: [Str; 5] = ["#5f9b58", "#79ab5c", "#4b8a56", "#a9bb62", "#6fa862"]
 
@@ -22,12 +21,6 @@ pub fn draw_planet(pen: Pen, world: World, sun_bearing: F64) {
 
   draw_cottages(pen, sun_bearing)
   for lake in world.lakes { draw_lake(pen, lake) }
-}
-
-pub fn label_lakes(pen: Pen, camera: Camera, world: World) {
-  for lake in world.lakes {
-    caption(pen, camera, "lake", polar(lake.bearing, planet_radius - 50.0), "#d9fbff")
-  }
 }
 
 fn on_ground(world: World, bearing: F64) -> Vector { polar(bearing, world.ground_radius(bearing)) }

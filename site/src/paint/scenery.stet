@@ -5,8 +5,9 @@ import ../rules/rounds { Round }
 import ../rules/vector { Vector, polar }
 import ../rules/world { orbit_radius }
 import ./camera { Camera }
+import ./labels { labels_in }
 import ./painter
-import ./pen { Pen, dashed_circle, disc, glow, line }
+import ./pen { Pen, caption, dashed_circle, disc, glow, line }
 import ./planet
 import ./sky
 
@@ -16,8 +17,7 @@ pub fn draw_scenery(pen: Pen, camera: Camera, round: Round, sun_bearing: F64) {
   sky.draw_haze(pen, round.world)
   planet.draw_planet(pen, round.world, sun_bearing)
   painter.draw_painter(pen, round.world, round.target())
-  sky.label_haze(pen, camera, round.world)
-  planet.label_lakes(pen, camera, round.world)
+  for label in labels_in(round.world) { caption(pen, camera, label) }
   dashed_circle(pen, Vector {}, orbit_radius, 0.5, "rgb(255 236 200 / 0.4)")
   draw_sun(pen, polar(sun_bearing, orbit_radius))
 }

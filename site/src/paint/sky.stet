@@ -4,8 +4,7 @@ import colors { Color }
 import random
 import ../rules/vector { Vector, polar }
 import ../rules/world { Cloud, Layer, World, air_depth, planet_radius }
-import ./camera { Camera }
-import ./pen { Pen, caption, disc, faded, glow, line, outline_circle, polygon, xy }
+import ./pen { Pen, disc, faded, glow, line, outline_circle, polygon, xy }
 
 const starlight = colors.rgb(225, 230, 255)
 const dust_color = colors.rgb(196, 160, 118)
@@ -60,29 +59,11 @@ pub fn draw_haze(pen: Pen, world: World) {
   for cloud in world.dust_clouds { draw_cloud(pen, cloud) }
 }
 
-pub fn label_haze(pen: Pen, camera: Camera, world: World) {
-  for layer in world.dense_layers {
-    caption(pen, camera, "dense air", in_layer(layer, 0.0, 0.0), "#d6f0ff")
-  }
-
-  for veil in world.ozone_veils {
-    caption(pen, camera, "ozone", in_layer(veil, -0.5, 0.0), "#f8dcff")
-  }
-
-  for cloud in world.dust_clouds { caption(pen, camera, "dust", cloud.center(), "#fbe9d0") }
-}
-
-// Both `along` and `across` run from -1 to 1 over the layer.
-fn in_layer(layer: Layer, along: F64, across: F64) -> Vector {
-  altitude = layer.altitude + across * layer.half_depth
-  polar(layer.arc.bearing + along * layer.arc.spread, planet_radius + altitude)
-}
-
 // A line from end to end, which pinches in toward the layer's middle at its tips.
 fn strand(layer: Layer, length: F64, across: F64) -> List<Vector> {
   List.filled_by(61, i => {
     along = F64(i - 30) / 30.0
-    in_layer(layer, along * length, across * (1.0 - along.powi(6)).sqrt())
+    layer.place(along * length, across * (1.0 - along.powi(6)).sqrt())
   })
 }
 

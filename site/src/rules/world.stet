@@ -32,6 +32,11 @@ pub fn Layer.density_at(self, point: Vector) -> F64 {
   @density * across * bump(@arc.offset(point.bearing()).powi(3))
 }
 
+// Both `along` and `across` run from -1 to 1 over the layer.
+pub fn Layer.place(self, along: F64, across: F64) -> Vector {
+  polar(@arc.bearing + along * @arc.spread, planet_radius + @altitude + across * @half_depth)
+}
+
 pub data Cloud { bearing: F64, altitude: F64, radius: F64, density: F64 }
 
 pub fn Cloud.center(self) -> Vector { polar(@bearing, planet_radius + @altitude) }
