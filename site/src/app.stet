@@ -1,7 +1,7 @@
 // Aim for That Orange: a game of sending a painter the color that she has mixed.
 import widgets/dialog
 import widgets/tooltips
-import ./card { Comparison, Stars, Swatches, Verdict }
+import ./card { Comparison, Request, Stars, Swatches, Verdict }
 import ./controls { Controls, press_key }
 import ./gallery { Gallery }
 import ./game
@@ -51,6 +51,7 @@ view Page() {
       <h2 class="round-title">
         {game.round.title} <small>"Color {game.round.number()} of {Round.all.size}"</small>
       </h2>
+      <Request/>
       <Comparison/>
       <Verdict/>
       <Controls/>

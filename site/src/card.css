@@ -22,7 +22,10 @@ svg, .blank { display: block; width: 100%; height: var(--stroke-height) }
   color: var(--faint-ink);
 }
 
-.verdict { display: flex; align-items: center; gap: 1rem; min-height: 4.2rem }
+.request { margin: -0.4rem 0 0; font: italic 1rem/1.25 var(--font-heading) }
+
+/* This keeps its room while it's empty, so that Send stays put. */
+.verdict { display: flex; align-items: center; gap: 1rem; min-height: 4.2rem; margin-block: -0.5rem }
 .verdict p { margin: 0 }
 .remark { font: italic 1.05rem/1.3 var(--font-heading) }
 .score { display: grid; justify-items: center; flex: 0 0 5rem }
@@ -49,6 +52,13 @@ svg, .blank { display: block; width: 100%; height: var(--stroke-height) }
   height: 1.6rem;
   border-radius: 3px 5px 9px 4px / 4px 3px 5px 9px;
   box-shadow: inset 0 0 0 1px rgb(0 0 0 / 0.08);
+}
+
+@media (width < 64rem), (height < 38rem) {
+  .request { font-size: 0.9rem; line-height: 1.2 }
+  .verdict { gap: 0.5rem; min-height: 3.4rem; margin-block: 0 }
+  .remark { font-size: 0.95rem; line-height: 1.2 }
+  .score strong { font-size: 1.75rem }
 }
 
 @media (prefers-reduced-motion: reduce) {

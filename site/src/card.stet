@@ -38,6 +38,10 @@ view Stroke(color: Color, ...svg) {
   </svg>
 }
 
+pub view Request() {
+  <p class="request" role="status">{words.request(game.round)}</p>
+}
+
 pub view Verdict() {
   <div class="verdict" role="status">
     if game.inspected is some(attempt) and game.trail is some(flight) {
@@ -47,8 +51,6 @@ pub view Verdict() {
         <Stars count={stars_for(swatch.score)}/>
       </p>
       <p class="remark">{words.remark(attempt, flight)}</p>
-    } else {
-      <p class="remark">{words.request(game.round)}</p>
     }
   </div>
 }

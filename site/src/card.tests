@@ -165,3 +165,19 @@ test "a poor match is shown in its own color, on the card and among the swatches
   expect has_background(tab, ".swatches li span", "rgb(251, 235, 198)")
   expect has_background(tab, ".rounds button:nth-child(2) .dab", "rgb(237, 141, 32)")
 }
+
+test "her request stays in view with her remark, and on a phone so does Send" {
+  request = "Air steals the blue from light. Send me some that has lost just a little."
+  tab = open_game()
+  tab.resize(390, 800)
+  before = tab.bounding_box("Send a pulse")
+  tab.click("Send a pulse")
+  expect tab.is_visible(request)
+  wait(4s)
+  for words in ["72%", "Too pale. It wants a longer path through the air.", request] {
+    box = tab.bounding_box(css("p, strong", text: words))
+    expect box.y >= tab.bounding_box("The sky").y >= 0.0 and box.y + box.height <= 800.0
+  }
+
+  expect tab.bounding_box("Send a pulse") == before and before.y + before.height <= 800.0
+}

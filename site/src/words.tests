@@ -7,7 +7,7 @@ fn said(tab: BrowserTab) -> Text { tab.texts(css(".remark")).join("") }
 
 test "she asks for a color, and then says what each attempt needs" {
   tab = open_game()
-  expect said(tab).starts_with("Air steals the blue")
+  expect tab.has_text(css(".request"), "Air steals the blue") and said(tab) == ""
   attempt(tab, 15, 0)
   expect said(tab) == "Too pale. It wants a longer path through the air."
   attempt(tab, -120, 385)
