@@ -40,12 +40,16 @@ svg, .blank { display: block; width: 100%; height: var(--stroke-height) }
 .swatches button {
   display: grid;
   justify-items: center;
-  padding: 0.15rem;
+  padding: 0.2rem 0.2rem 0.1rem;
+  border-radius: 0.35rem;
   font-size: 0.75rem;
   color: var(--faint-ink);
 }
 
-.swatches [aria-pressed="true"] { box-shadow: inset 0 -2px var(--ink); border-radius: 0; color: var(--ink) }
+/* The swatch that's on the card is set in ink, and the focus is only a thin line. */
+.swatches [aria-pressed="true"] { background: var(--ink); color: var(--paper); font-weight: 700 }
+.swatches [aria-pressed="true"] .chip-of-paint { box-shadow: 0 0 0 1px var(--paper) }
+.swatches button:focus-visible { outline: 1px dashed var(--ink); outline-offset: 1px }
 
 .chip-of-paint {
   width: 1.85rem;
@@ -66,5 +70,5 @@ svg, .blank { display: block; width: 100%; height: var(--stroke-height) }
 }
 
 @media (forced-colors: active) {
-  .swatches [aria-pressed="true"] { color: HighlightText }
+  .swatches [aria-pressed="true"] { background: Highlight; color: HighlightText }
 }
