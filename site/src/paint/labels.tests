@@ -1,4 +1,6 @@
 import ../rules/rounds { Round }
+import ../rules/aim { Aim }
+import ../rules/studies { all_studies, setting }
 import ../rules/vector { Vector }
 import ./camera { Camera }
 
@@ -28,3 +30,11 @@ test "each thing in a sky has a label" {
 }
 
 test "a round's labels don't overlap" { expect_apart(labels_in(each(Round.all).world)) }
+
+test "a study's labels keep clear of each other, of the painter, and of those on the orbit" {
+  study = setting(each(all_studies))
+  painter = Label { words: "her", at: study.world.painter(), style: "" }
+  for (words, aim) in [("drag me", Aim { sun: 310, tilt: 0 }), ("her sun", study.solution)] {
+    expect_apart(labels_in(study.world) + [painter, label_on_orbit(words, aim.origin())])
+  }
+}

@@ -1,4 +1,5 @@
-// The world of each round.
+// The world of each round, and the worlds that studies are chosen from.
+import random { Rng }
 import ./world { Arc, Cloud, Hill, Layer, World }
 
 pub const open_sky = World {
@@ -55,6 +56,70 @@ pub const last_light = World {
     Cloud { bearing: 318.0, altitude: 85.0, radius: 66.0, density: 1.5 },
     Cloud { bearing: 190.0, altitude: 110.0, radius: 70.0, density: 1.2 },
   ],
+}
+
+// Most seeds give a jumble, so a study's has to be picked with care. Any change here changes every
+// study, under the links and swatches that people have kept.
+pub fn from_seed(seed: Int) -> World {
+  var rng = random.new(seed)
+  painter = pick(edit rng, -55, 55)
+  var world = World { painter_bearing: painter.floor_mod(360.0) }
+  if rng.chance(0.6) {
+    world.hills.push(hill(world.painter_bearing, pick(edit rng, 14, 17), pick(edit rng, 20, 46)))
+  }
+
+  for _ in 0..rng.between(1, 3) {
+    bearing = beside(edit rng, painter, 40, 180)
+    world.hills.push(hill(bearing, pick(edit rng, 13, 20), pick(edit rng, 12, 28)))
+  }
+
+  for _ in 0..how_many(edit rng) {
+    world.lakes.push(Arc {
+      bearing: beside(edit rng, painter, 34, 70),
+      spread: pick(edit rng, 18, 28),
+    })
+  }
+
+  if rng.chance(0.5) {
+    world.dense_layers.push(pick_layer(edit rng, painter, 65, 30, 60))
+  }
+
+  if rng.chance(0.6) {
+    world.ozone_veils.push(pick_layer(edit rng, painter, 105, 120, 320))
+  }
+
+  for _ in 0..how_many(edit rng) {
+    world.dust_clouds.push(Cloud {
+      bearing: beside(edit rng, painter, 25, 150),
+      altitude: pick(edit rng, 75, 125),
+      radius: pick(edit rng, 55, 80),
+      density: pick(edit rng, 80, 160) / 100.0,
+    })
+  }
+
+  world
+}
+
+// Whole numbers keep a sky the same on every machine.
+fn pick(edit rng: Rng, low: Int, high: Int) -> F64 { F64(rng.between(low, high)) }
+
+fn how_many(edit rng: Rng) -> Int { [0, 0, 1, 1, 2][rng.below(5)] }
+
+// A bearing that's from `nearest` to `farthest` degrees away from her, on either side.
+fn beside(edit rng: Rng, painter: F64, nearest: Int, farthest: Int) -> F64 {
+  side = if rng.chance(0.5) { 1.0 } else { -1.0 }
+  (painter + side * pick(edit rng, nearest, farthest)).floor_mod(360.0)
+}
+
+// Its density is from `thinnest` to `thickest` hundredths.
+fn pick_layer(edit rng: Rng, painter: F64, lowest: Int, thinnest: Int, thickest: Int) -> Layer {
+  layer(
+    beside(edit rng, painter, 20, 130),
+    pick(edit rng, 38, 75),
+    pick(edit rng, lowest, lowest + 35),
+    pick(edit rng, 36, 48),
+    pick(edit rng, thinnest, thickest) / 100.0,
+  )
 }
 
 fn hill(bearing: F64, spread: F64, height: F64) -> Hill {
