@@ -12,6 +12,7 @@ import ./rules/progress
 import ./rules/rounds { Round }
 import ./rules/save
 import ./rules/sketchbook { Sketchbook }
+import ./rules/subject { Subject }
 import ./space
 import ./spectrum { Spectrum }
 import ./stage { Stage }
@@ -49,7 +50,10 @@ view Page() {
     <div class="studio light">
       <RoundPicker/>
       <h2 class="round-title">
-        {game.round.title} <small>"Color {game.round.number()} of {Round.all.size}"</small>
+        {game.subject.title()}
+        if game.subject is :round(round) {
+          <small>"Color {round.number()} of {Round.all.size}"</small>
+        }
       </h2>
       <Request/>
       <Comparison/>
@@ -66,15 +70,16 @@ view Page() {
 view RoundPicker() {
   <nav class="rounds" aria-label="Rounds">
     for round in Round.all {
-      stars = progress.stars(game.book, round)
+      subject = Subject.round(round)
+      stars = progress.stars(game.book, subject)
       <button
         class="plain"
         aria-label="Round {round.number()}: {round.title}"
         data-tip="{round.title}, {stars.with_noun("star", "stars")}"
-        aria-current={if round == game.round { "step" } else { "false" }}
-        on.click={game.open_round(round)}
+        aria-current={if subject == game.subject { "step" } else { "false" }}
+        on.click={game.open(subject)}
       >
-        <span class="dab" style.background-color="{round.target()}"></span>
+        <span class="dab" style.background-color="{subject.target()}"></span>
         <Stars count={stars}/>
       </button>
     }

@@ -15,7 +15,7 @@ pub view Comparison() {
 
   <section class="comparison" aria-label="Comparison">
     <figure>
-      <Stroke class="target" color={game.round.target()}/>
+      <Stroke class="target" color={game.subject.target()}/>
       <figcaption>"Her color"</figcaption>
     </figure>
     <figure>
@@ -39,7 +39,7 @@ view Stroke(color: Color, ...svg) {
 }
 
 pub view Request() {
-  <p class="request" role="status">{words.request(game.round)}</p>
+  <p class="request" role="status">{words.request(game.subject)}</p>
 }
 
 pub view Verdict() {
@@ -63,7 +63,7 @@ pub view Stars(count: Int) {
 
 pub view Swatches() {
   <ol class="swatches" aria-label="Attempts">
-    for i, swatch in game.book.swatches(game.round) key i {
+    for i, swatch in game.book.swatches(game.subject) key i {
       <li>
         <button
           class="plain"

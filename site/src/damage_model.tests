@@ -62,7 +62,7 @@ type Model {
 fn Model.next_attempt(edit self) -> Attempt {
   @pulses_sent += 1
   aim = Aim { sun: 335, tilt: Tilt(250 + @pulses_sent * 4) }
-  Attempt { round: :honey, aim, arrival: fly(Round.honey.world, aim).arrival() }
+  Attempt { subject: :round(:honey), aim, arrival: fly(Round.honey.world, aim).arrival() }
 }
 
 fn Model.make(edit self, move: Move, edit rng: random.Rng) {

@@ -9,16 +9,16 @@ import ./tall_dialog { TallDialog }
 
 var is_open = false
 
-live next_round = progress.next_bare(game.book, game.round)
+live next_bare = progress.next_bare(game.book, game.subject)
 
 // This appears once the round's color has been painted.
 pub view Onward() {
-  if progress.stars(game.book, game.round) == 0 { return }
+  if progress.stars(game.book, game.subject) == 0 { return }
   <button
     class="onward"
-    on.click={if @next_round is some(round) { game.open_round(round) } else { @is_open = true }}
+    on.click={if @next_bare is some(next) { game.open(next) } else { @is_open = true }}
   >
-    if @next_round is none { "Unveil it" } else { "Next color" }
+    if @next_bare is none { "Unveil it" } else { "Next color" }
     <Icon name={icons.arrow_right}/>
   </button>
 }
@@ -33,7 +33,11 @@ pub view Gallery() {
 }
 
 view Exhibit() {
-  live title = if @next_round is none { "Sunset, in your light" } else { "Sunset, unfinished" }
+  live title = if progress.is_finished(game.book) {
+    "Sunset, in your light"
+  } else {
+    "Sunset, unfinished"
+  }
 
   <TallDialog class="exhibit" aria-label={@title} on.close={@is_open = false}>
     <Painting/>

@@ -5,14 +5,15 @@ import ./rules/aim { Aim }
 import ./rules/flight { fly }
 import ./rules/launch { Launch }
 import ./rules/progress
-import ./rules/rounds { Round, opening_aim, solution }
 import ./rules/save
 import ./rules/sketchbook { Attempt, Sketchbook }
+import ./rules/subject { Subject }
 
 const steps_a_second = 85.0
 const hurried_pace = 6.0
 const old_trails_shown = 4
 const attempts_before_hint = 3
+const first_round = Subject.round(:honey)
 
 // Earlier versions of the page saved here. It's only read, until there's a save in the new place.
 live saved_earlier = storage.slot("sketchbook", Sketchbook(), from_text: save.read)
@@ -27,13 +28,13 @@ live saved = storage.slot(
 )
 
 // The page opens where the player left off.
-pub var round = @saved.value.attempts.last()?.round else Round.honey
-pub var aim = @saved.value.attempts.last()?.aim else opening_aim(:honey)
+pub var subject = @saved.value.attempts.last()?.subject else first_round
+pub var aim = @saved.value.attempts.last()?.aim else first_round.opening_aim()
 
 var launch: Launch? = none
-var hinted_rounds = Set<Round>()
+var hinted = Set<Subject>()
 
-// The round's attempts up to the one to show. If there are none, the latest is shown. A position
+// The subject's attempts up to the one to show. If there are none, the latest is shown. A position
 // wouldn't do, since it means some other attempt once another tab has started over.
 var up_to_chosen = List<Attempt>()
 
@@ -51,7 +52,7 @@ pub live book = if @launch is some(launch) {
   @saved.value
 }
 
-pub live attempts = @book.attempts_at(@round)
+pub live attempts = @book.attempts_at(@subject)
 
 // The attempt that's on her card. There's none while a pulse is in the air.
 pub live inspected_index: Int? = if @is_flying or @attempts.is_empty() {
@@ -68,43 +69,43 @@ pub live inspected = @attempts.get(try @inspected_index)
 pub live trail = if @launch is some(launch) {
   some(launch.flight)
 } else {
-  @inspected.map(attempt => fly(@round.world, attempt.aim))
+  @inspected.map(attempt => fly(@subject.world(), attempt.aim))
 }
 
 pub live old_trails = @attempts[max(@attempts.size - old_trails_shown, 0)..].map(
-  attempt => fly(@round.world, attempt.aim)
+  attempt => fly(@subject.world(), attempt.aim)
 )
 
 pub live is_new = @saved.value.attempts.is_empty()
 pub live lost = @saved.value.lost
 
 // A hint gives away where the sun stands in this aim, and leaves its tilt to be found.
-pub live hint = if @hinted_rounds.has(@round) { some(solution(@round)) } else { none }
+pub live hint = if @hinted.has(@subject) { some(@subject.solution()) } else { none }
 
 pub live can_ask_for_hint =
-  @hint is none and @attempts.size >= attempts_before_hint and progress.stars(@book, @round) < 3
+  @hint is none and @attempts.size >= attempts_before_hint and progress.stars(@book, @subject) < 3
 
 // Where a pulse would go if it were sent now. The player is shown only the start of it.
-pub live prospect = fly(@round.world, @aim)
+pub live prospect = fly(@subject.world(), @aim)
 
-pub fn open_round(next: Round) {
-  if next == @round { return }
+pub fn open(next: Subject) {
+  if next == @subject { return }
   forget_chosen()
-  @round = next
-  @aim = @attempts.last()?.aim else opening_aim(next)
+  @subject = next
+  @aim = @attempts.last()?.aim else next.opening_aim()
 }
 
 pub fn start_over() {
   forget_chosen()
   @saved.set(Sketchbook())
-  @round = :honey
-  @aim = opening_aim(:honey)
-  @hinted_rounds = Set<Round>()
+  @subject = first_round
+  @aim = first_round.opening_aim()
+  @hinted = Set<Subject>()
 }
 
 // A pulse in the air is always the chosen attempt, so it goes too.
 fn forget_if_erased() {
-  if not @saved.value.attempts_at(@round).starts_with(@up_to_chosen) { forget_chosen() }
+  if not @saved.value.attempts_at(@subject).starts_with(@up_to_chosen) { forget_chosen() }
 }
 
 fn forget_chosen() {
@@ -119,7 +120,7 @@ pub fn revisit(index: Int) {
   @up_to_chosen = @attempts[..=index]
 }
 
-pub fn ask_for_hint() { @hinted_rounds.add(@round) }
+pub fn ask_for_hint() { @hinted.add(@subject) }
 
 pub fn set_aim(next: Aim) { @aim = next }
 
@@ -138,7 +139,7 @@ fn send() {
   last_step = save_and_launch()
 
   // The card will show this attempt, even if another tab adds a later one before it lands.
-  @up_to_chosen = @saved.value.attempts_at(@round)
+  @up_to_chosen = @saved.value.attempts_at(@subject)
   @step = 0.0
   play_back(F64(last_step))
 }
@@ -147,10 +148,10 @@ fn send() {
 fn save_and_launch() -> Size {
   // This needs an empty sky and leaves a pulse in it, so it can't be called twice for one pulse.
   proved require @launch is none
-  claim @launch is some(sent) and identical(sent.flight, fly(old @round.world, old @aim))
-  claim Sketchbook.record(_, old @round, old @aim) returned _
+  claim @launch is some(sent) and identical(sent.flight, fly(old @subject.world(), old @aim))
+  claim Sketchbook.record(_, old @subject, old @aim) returned _
 
-  (sent_in, sent_at) = (@round, @aim)
+  (sent_in, sent_at) = (@subject, @aim)
   sent = @saved.change((edit newest) => {
     // This runs again, on the other tab's sketchbook, if one saves meanwhile. Just one run is kept.
     claim Sketchbook.record.calls.size == 1

@@ -2,7 +2,6 @@ import json
 import test_tabs { BrowserTab, wait }
 import ./helpers { aim_with_sliders, attempt, beam_at, open_game, rgb, swatches }
 import ./rules/aim { Aim }
-import ./rules/rounds { Round }
 import ./rules/sketchbook { Sketchbook }
 import ./rules/vector { Vector }
 
@@ -48,10 +47,10 @@ test "changing rounds clears the sky, even in the middle of a flight" {
 }
 
 // The round and the aim of each attempt in the browser's storage.
-fn saved_attempts(tab: BrowserTab) -> List<(Round, Int, Int)> {
+fn saved_attempts(tab: BrowserTab) -> List<(Text, Int, Int)> {
   text = tab.stored(:unsent, "sketchbook") else return []
   kept = json.try_decode<Sketchbook>(text) else panic("the sketchbook can't be read")
-  kept.attempts.map(it => (it.round, it.aim.sun, it.aim.tilt))
+  kept.attempts.map(it => ("{it.subject}", it.aim.sun, it.aim.tilt))
 }
 
 test "a send saves one attempt as it leaves, and hurrying, landing and looking back save none" {
@@ -59,22 +58,22 @@ test "a send saves one attempt as it leaves, and hurrying, landing and looking b
   aim_with_sliders(tab, -40, 290)
   expect saved_attempts(tab) == []
   tab.click("Send a pulse")
-  expect saved_attempts(tab) == [(:honey, 320, 290)]
+  expect saved_attempts(tab) == [("honey", 320, 290)]
   tab.click("Hurry it along")
   wait(4s)
   for button in ["Attempt 1: 100%", "Next color", "Increase Tilt"] { tab.click(button) }
-  expect saved_attempts(tab) == [(:honey, 320, 290)]
+  expect saved_attempts(tab) == [("honey", 320, 290)]
   tab.press("space")
-  expect saved_attempts(tab) == [(:honey, 320, 290), (:orange, 310, 1)]
+  expect saved_attempts(tab) == [("honey", 320, 290), ("orange", 310, 1)]
 }
 
 test "a send keeps an attempt that another tab has saved, even before it has heard of it" {
   tab = open_game()
   var others = Sketchbook()
-  others.record(:rose, Aim { sun: 26, tilt: -328 })
+  others.record(:round(:rose), Aim { sun: 26, tilt: -328 })
   tab.store(:unsent, "sketchbook", json.encode(others), is_heard: false)
   attempt(tab, -40, 290)
-  expect saved_attempts(tab) == [(:rose, 26, -328), (:honey, 320, 290)]
+  expect saved_attempts(tab) == [("rose", 26, -328), ("honey", 320, 290)]
 }
 
 test "a pulse that's sent before this tab hears of a fresh start flies on, and is shown" {
@@ -82,12 +81,12 @@ test "a pulse that's sent before this tab hears of a fresh start flies on, and i
   for _ in 0..2 { attempt(tab, -90, 0) }
   tab.store(:unsent, "sketchbook", json.encode(Sketchbook()), is_heard: false)
   attempt(tab, -40, 290)
-  expect saved_attempts(tab) == [(:honey, 320, 290)] and tab.is_visible("That's it exactly!")
+  expect saved_attempts(tab) == [("honey", 320, 290)] and tab.is_visible("That's it exactly!")
 }
 
 test "swatches that an earlier version saved are carried on from, until the player starts over" {
   var earlier = Sketchbook()
-  earlier.record(:rose, Aim { sun: 26, tilt: -328 })
+  earlier.record(:round(:rose), Aim { sun: 26, tilt: -328 })
   tab = open_game()
   tab.store(:local, "sketchbook", json.encode(earlier))
   tab.reload()

@@ -25,7 +25,7 @@ type Model {
 fn Model.record(edit self) -> Aim {
   @pulses_sent += 1
   aim = Aim { sun: 335, tilt: Tilt(250 + @pulses_sent) }
-  @book.record(:honey, aim)
+  @book.record(:round(:honey), aim)
   aim
 }
 
@@ -74,7 +74,8 @@ fn Model.expect_shown(self) {
 
   index = @chosen else (count - 1)
   expect @tab.count(css(".swatches li:nth-child({index + 1}) [aria-pressed=true]")) == 1
-  expect @tab.attribute(css(".arrived .paint"), "fill") == "{@book.swatches(:honey)[index].color}ff"
+  expect @tab.attribute(css(".arrived .paint"), "fill")
+    == "{@book.swatches(:round(:honey))[index].color}ff"
 }
 
 test "whatever another tab does, the card and the sky show only attempts that still exist" {

@@ -38,7 +38,7 @@ pub view Painting() {
         <path
           class={shape.name}
           class.bare={color is none}
-          class.wanted={shape.round == game.round}
+          class.wanted={game.subject == :round(shape.round)}
           d={shape.outline}
           fill="{color else bare_canvas}"
         />

@@ -40,7 +40,7 @@ fn Twins.new() -> Twins {
 fn Twins.start_afresh(edit self) {
   aim = Aim { sun: 322, tilt: 322 }
   var book = Sketchbook()
-  for _ in 0..3 { book.record(:honey, aim) }
+  for _ in 0..3 { book.record(:round(:honey), aim) }
 
   @is_tabbing = false
   for tab in [@player, @twin] {

@@ -18,7 +18,7 @@ pub view Spectrum() {
   <figure class="spectrum">
     <div class="bands">
       for band in Band.all {
-        (left, wanted) = (percent(@shown, band), percent(game.round.mixed(), band))
+        (left, wanted) = (percent(@shown, band), percent(game.subject.mixed(), band))
         <div class="band" role="img" aria-label="{band.name}: {left}% left, {wanted}% in hers">
           <div
             class="left"

@@ -86,10 +86,10 @@ view Scenery() {
   var canvas: HTMLCanvasElement? = none
 
   task repaint {
-    restart on @canvas, @camera, game.round, game.aim.sun, game.old_trails, game.hint, game.is_new
+    restart on @canvas, @camera, game.subject, game.aim.sun, game.old_trails, game.hint, game.is_new
 
     pen = fresh_pen(@canvas else return, @camera) else return
-    draw_scenery(pen, @camera, game.round, F64(game.aim.sun))
+    draw_scenery(pen, @camera, game.subject, F64(game.aim.sun))
     for flight in game.old_trails { guides.draw_old_trail(pen, flight) }
     if game.hint is some(hint) { guides.draw_hint(pen, @camera, hint.origin()) }
     if game.is_new {
@@ -105,7 +105,7 @@ view Light() {
   var canvas: HTMLCanvasElement? = none
 
   task repaint {
-    restart on @canvas, @camera, game.round, game.aim, game.step, game.inspected
+    restart on @canvas, @camera, game.subject, game.aim, game.step, game.inspected
 
     pen = fresh_pen(@canvas else return, @camera) else return
     if game.trail is some(flight) { beam.draw_flight(pen, flight, game.step) }

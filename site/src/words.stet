@@ -4,8 +4,17 @@ import ./rules/flight { Ending, Flight }
 import ./rules/judge { stars_for }
 import ./rules/rounds { Round }
 import ./rules/sketchbook { Attempt }
+import ./rules/studies { Feature, setting }
+import ./rules/subject { Subject }
 
-pub table request(round: Round) -> Str {
+pub fn request(subject: Subject) -> Text {
+  match subject {
+    :round(round) => round_request(round)
+    :study(study) => study_request(setting(study).met)
+  }
+}
+
+table round_request(round: Round) -> Str {
   :honey    => "Air steals the blue from light. Send me some that has lost just a little."
   :orange   => "Now the one I came for. Skim the planet, so the air carries the light round to me."
   :ochre    => "Dust dims every color alike. Orange in the shade is just what my hills need."
@@ -16,12 +25,30 @@ pub table request(round: Round) -> Str {
   :mulberry => "The last color before the night. You know everything in this sky by now."
 }
 
+fn study_request(met: [Feature]) -> Text {
+  steps = met.map(feature => passage(feature))
+  match steps {
+    [] => "Clear air alone made this one. Find just how much of it."
+    [only] => "I saw this one in light that had {only}."
+    [.., last] =>
+      "I saw this one in light that had {steps[..steps.size - 1].join(", ")} and {last}."
+  }
+}
+
+table passage(feature: Feature) -> Str {
+  :dust      => "sifted through dust"
+  :lake      => "skipped off a lake"
+  :ozone     => "crossed ozone"
+  :dense_air => "ridden dense air"
+}
+
 pub fn remark(attempt: Attempt, flight: Flight) -> Text {
   if attempt.arrival is none { return on_miss(flight.ending) }
   stars = stars_for(attempt.swatch().score)
   if stars == 3 { return "That's it exactly!" }
 
-  advice = advise(flight.end().crossed, attempt.round) else panic("her own haze earns three stars")
+  advice =
+    advise(flight.end().crossed, attempt.subject) else panic("her own haze earns three stars")
   opening = ["{complaint(advice)}.", "I can use that.", "Very close!"][stars]
   "{opening} {remedy(advice)}"
 }

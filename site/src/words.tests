@@ -1,5 +1,6 @@
 import test_tabs { BrowserTab, css }
 import ./helpers { attempt, open_game }
+import ./rules/studies { Feature, all_studies, setting }
 
 with test_tabs
 
@@ -49,3 +50,20 @@ test "she names something that would help, and not what's already about right" {
   attempt(tab, -131, 365)
   expect said(tab) == "Not pink enough. It wants more ozone."
 }
+
+test "her request in a study names just what her light meets" {
+  study = each(all_studies)
+  names: List<(Feature, Text)> = [
+    (:dust, "dust"), (:lake, "lake"), (:ozone, "ozone"), (:dense_air, "dense air"),
+  ]
+
+  for (feature, name) in names {
+    expect request(:study(study)).contains(name) == setting(study).met.has(feature)
+  }
+}
+
+expect request(:study(1)) == "Clear air alone made this one. Find just how much of it."
+expect request(:study(17)) == "I saw this one in light that had ridden dense air."
+
+expect request(:study(85))
+  == "I saw this one in light that had crossed ozone, sifted through dust and skipped off a lake."

@@ -1,7 +1,7 @@
 // Everything that stands still while a pulse flies.
 import browser
 import colors
-import ../rules/rounds { Round }
+import ../rules/subject { Subject }
 import ../rules/vector { Vector, polar }
 import ../rules/world { orbit_radius }
 import ./camera { Camera }
@@ -11,13 +11,14 @@ import ./pen { Pen, caption, dashed_circle, disc, glow, line }
 import ./planet
 import ./sky
 
-pub fn draw_scenery(pen: Pen, camera: Camera, round: Round, sun_bearing: F64) {
+pub fn draw_scenery(pen: Pen, camera: Camera, subject: Subject, sun_bearing: F64) {
+  world = subject.world()
   sky.draw_air(pen, sun_bearing)
   sky.draw_stars(pen)
-  sky.draw_haze(pen, round.world)
-  planet.draw_planet(pen, round.world, sun_bearing)
-  painter.draw_painter(pen, round.world, round.target())
-  for label in labels_in(round.world) { caption(pen, camera, label) }
+  sky.draw_haze(pen, world)
+  planet.draw_planet(pen, world, sun_bearing)
+  painter.draw_painter(pen, world, subject.target())
+  for label in labels_in(world) { caption(pen, camera, label) }
   dashed_circle(pen, Vector {}, orbit_radius, 0.5, "rgb(255 236 200 / 0.4)")
   draw_sun(pen, polar(sun_bearing, orbit_radius))
 }

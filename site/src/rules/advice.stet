@@ -1,7 +1,7 @@
 // What the painter makes of a swatch. This only words her remark, and has no part in the score.
 import ./judge { Score, difference, likeness }
 import ./light { Haze, white }
-import ./rounds { Round, recipe }
+import ./subject { Subject }
 
 pub type Medium = air | dust | ozone | water
 
@@ -9,40 +9,41 @@ pub type Advice = more(Medium) | less(Medium)
 
 // She names the medium that can raise the score most. Two mistakes can make up for each other, so
 // that mending neither helps alone, and then she names the worse. It's none if nothing is wrong.
-pub fn advise(crossed: Haze, round: Round) -> Advice? {
+pub fn advise(crossed: Haze, subject: Subject) -> Advice? {
   // She asks only for more of what the pulse was short of, or for less of what it had too much of.
   claim match result {
-    some(:more(medium)) => has_less(medium, crossed, recipe(round))
-    some(:less(medium)) => has_less(medium, recipe(round), crossed)
+    some(:more(medium)) => has_less(medium, crossed, subject.recipe())
+    some(:less(medium)) => has_less(medium, subject.recipe(), crossed)
     none => every medium: Medium {
-      not has_less(medium, crossed, recipe(round)) and not has_less(medium, recipe(round), crossed)
+      not has_less(medium, crossed, subject.recipe())
+        and not has_less(medium, subject.recipe(), crossed)
     }
   }
 
-  hers = recipe(round)
+  hers = subject.recipe()
   wrong = Medium.all.filter(it => it.advice(crossed, hers) is not none)
-  medium = try wrong.max_by(it => (it.best_score(crossed, round), it.fault(crossed, round)))
+  medium = try wrong.max_by(it => (it.best_score(crossed, subject), it.fault(crossed, subject)))
   medium.advice(crossed, hers)
 }
 
 // The best that the pulse can score as this medium alone goes from what it had to what hers has.
-fn Medium.best_score(self, crossed: Haze, round: Round) -> Score {
-  change = @copied(recipe(round), crossed) - crossed
+fn Medium.best_score(self, crossed: Haze, subject: Subject) -> Score {
+  change = @copied(subject.recipe(), crossed) - crossed
 
   // There's no such thing as part of a bounce.
   steps = if self == :water { 1 } else { 20 }
   var best: Score = 0
   for step in 0..=steps {
     light = white.through(crossed + change * (F64(step) / F64(steps)))
-    best = max(best, likeness(light.color(), round.target()))
+    best = max(best, likeness(light.color(), subject.target()))
   }
 
   best
 }
 
 // How far the pulse would be from her color if this medium were its only mistake.
-fn Medium.fault(self, crossed: Haze, round: Round) -> F64 {
-  difference(white.through(@copied(crossed, recipe(round))).color(), round.target())
+fn Medium.fault(self, crossed: Haze, subject: Subject) -> F64 {
+  difference(white.through(@copied(crossed, subject.recipe())).color(), subject.target())
 }
 
 fn Medium.advice(self, crossed: Haze, hers: Haze) -> Advice? {

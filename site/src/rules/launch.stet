@@ -1,17 +1,17 @@
 // A pulse that's in the air. Its attempt is already recorded, so nothing can stop it from counting.
 import ./aim { Aim }
 import ./flight { Flight, fly }
-import ./rounds { Round }
+import ./subject { Subject }
 import ./sketchbook { Attempt, Sketchbook }
 
 // Other files can't make one except by `Launch.new`, so no pulse flies without being recorded.
 pub type Launch { pub readonly flight: Flight, attempts_before: Size, pub is_hurried: Bool = false }
 
-pub fn Launch.new(edit book: Sketchbook, round: Round, aim: Aim) -> Launch {
-  // The flight that's shown is this aim's in this round, and the one attempt that's added is its.
-  claim identical(result.flight, fly(round.world, aim))
+pub fn Launch.new(edit book: Sketchbook, subject: Subject, aim: Aim) -> Launch {
+  // The flight that's shown is this aim's in this sky, and the one attempt that's added is its.
+  claim identical(result.flight, fly(subject.world(), aim))
   claim book.attempts
-    == old book.attempts + [Attempt { round, aim, arrival: result.flight.arrival() }]
+    == old book.attempts + [Attempt { subject, aim, arrival: result.flight.arrival() }]
 
   // Until it lands, the player sees just what there was before, whatever another tab adds.
   claim every later: Sketchbook {
@@ -21,7 +21,7 @@ pub fn Launch.new(edit book: Sketchbook, round: Round, aim: Aim) -> Launch {
   }
 
   attempts_before = book.attempts.size
-  Launch { flight: book.record(round, aim), attempts_before }
+  Launch { flight: book.record(subject, aim), attempts_before }
 }
 
 // The sketchbook without this pulse's attempt, or any that came after it.

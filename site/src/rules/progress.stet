@@ -3,39 +3,55 @@ import colors { Color }
 import ./judge { likeness, stars_for }
 import ./rounds { Round }
 import ./sketchbook { Sketchbook }
+import ./studies { all_studies }
+import ./subject { Subject }
 
-pub fn stars(book: Sketchbook, round: Round) -> Int {
+pub fn stars(book: Sketchbook, subject: Subject) -> Int {
   claim 0 <= result <= 3
-  claim (result >= 1) == book.swatches(round).any(swatch => swatch.score >= 85)
-  claim (result >= 2) == book.swatches(round).any(swatch => swatch.score >= 93)
-  claim (result == 3) == book.swatches(round).any(swatch => swatch.score >= 98)
+  claim (result >= 1) == book.swatches(subject).any(swatch => swatch.score >= 85)
+  claim (result >= 2) == book.swatches(subject).any(swatch => swatch.score >= 93)
+  claim (result == 3) == book.swatches(subject).any(swatch => swatch.score >= 98)
 
-  stars_for(book.best(round)?.score else 0)
+  stars_for(book.best(subject)?.score else 0)
 }
 
-pub fn total_stars(book: Sketchbook) -> Int { Round.all.sum(round => stars(book, round)) }
+pub fn total_stars(book: Sketchbook) -> Int { Round.all.sum(round => stars(book, :round(round))) }
 
 // The color for this round's part of the painting, or none while that's still bare.
 pub fn paint(book: Sketchbook, round: Round) -> Color? {
-  claim (result is none) == book.swatches(round).all(swatch => swatch.score < 85)
+  claim (result is none) == book.swatches(:round(round)).all(swatch => swatch.score < 85)
 
   // She paints with a color that the player really sent, and never with a poor match.
   claim if result is some(color) {
-    book.swatches(round).any(swatch => swatch.color == color)
-      and likeness(color, round.target()) >= 85
+    book.swatches(:round(round)).any(swatch => swatch.color == color)
+      and likeness(color, Subject.round(round).target()) >= 85
   }
 
   // No swatch of the round is a better match than the one that she paints with.
   claim if result is some(color) {
-    every swatch in book.swatches(round) { swatch.score <= likeness(color, round.target()) }
+    every swatch in book.swatches(:round(round)) {
+      swatch.score <= likeness(color, Subject.round(round).target())
+    }
   }
 
-  best = try book.best(round)
+  best = try book.best(:round(round))
   if stars_for(best.score) > 0 { best.color } else { none }
 }
 
-// The first bare round after this one, going round to the start. It's none once all are painted.
-pub fn next_bare(book: Sketchbook, after: Round) -> Round? {
-  bare = Round.all.filter(round => paint(book, round) is none)
-  bare.first_where(round => round.number() > after.number()) else bare.first()
+pub fn is_finished(book: Sketchbook) -> Bool {
+  Round.all.all(round => paint(book, round) is not none)
+}
+
+// The first round or study after this one that has no star, going round to the start. It's none
+// once they all have one.
+pub fn next_bare(book: Sketchbook, after: Subject) -> Subject? {
+  bare = series_of(after).filter(subject => stars(book, subject) == 0)
+  bare.first_where(subject => subject.number() > after.number()) else bare.first()
+}
+
+fn series_of(subject: Subject) -> List<Subject> {
+  match subject {
+    :round(_) => Round.all.map(round => Subject.round(round))
+    :study(_) => all_studies.map(study => Subject.study(study))
+  }
 }

@@ -1,8 +1,6 @@
 // The eight colors that the painter needs, in the order that she asks for them.
-import colors { Color }
-import json { Json }
 import ./aim { Aim }
-import ./light { Haze, Light, white }
+import ./light { Haze }
 import ./skies
 import ./world { World }
 
@@ -16,8 +14,6 @@ pub table Round | title: Str    | world: World {
   moss          | "Moss"        | skies.two_lakes
   mulberry      | "Mulberry"    | skies.last_light
 }
-
-pub Round is Json
 
 pub fn Round.number(self) -> Int { Int(self) + 1 }
 
@@ -33,9 +29,6 @@ pub table recipe(round: Round) -> Haze {
   :mulberry => Haze { air: 1.52, dust: 0.73, ozone: 2.75 }
 }
 
-pub fn Round.mixed(self) -> Light { white.through(recipe(self)) }
-pub fn Round.target(self) -> Color { @mixed().color() }
-
 // One aim that brings her the color, though there are always others.
 pub table solution(round: Round) -> Aim {
   :honey    => Aim { sun: 320, tilt: 290 }
@@ -46,10 +39,4 @@ pub table solution(round: Round) -> Aim {
   :ember    => Aim { sun: 141, tilt: 420 }
   :moss     => Aim { sun: 54, tilt: -290 }
   :mulberry => Aim { sun: 268, tilt: 420 }
-}
-
-// Where the sun stands when a round is first opened.
-pub table opening_aim(round: Round) -> Aim {
-  :honey => Aim { sun: 335, tilt: 300 }
-  else   => Aim { sun: 310, tilt: 0 }
 }

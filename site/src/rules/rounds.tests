@@ -2,9 +2,10 @@ import ./aim { Aim }
 import ./flight { fly }
 import ./judge { judge, stars_for }
 import ./light { white }
+import ./subject { Subject }
 
 fn score(round: Round, aim: Aim) -> Int {
-  judge(fly(round.world, aim).arrival(), round.target()).score
+  judge(fly(round.world, aim).arrival(), Subject.round(round).target()).score
 }
 
 test "every color can be matched exactly" {
@@ -19,8 +20,8 @@ test "a slightly unsteady hand still earns a star" {
 
 test "no round is won by its opening aim, or by a miss" {
   round = Round.all[each(0..8)]
-  expect stars_for(score(round, opening_aim(round))) == 0
-  expect judge(none, round.target()).score == 0
+  expect stars_for(score(round, Subject.round(round).opening_aim())) == 0
+  expect judge(none, Subject.round(round).target()).score == 0
 }
 
 test "any aim in any round ends properly" (round: Round, aim: Aim) {

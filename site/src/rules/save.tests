@@ -3,10 +3,10 @@ import ./aim { Aim }
 import ./light { Light }
 import ./sketchbook { Attempt, Sketchbook }
 
-const miss = Attempt { round: :rose, aim: Aim { sun: 0, tilt: -600 }, arrival: none }
+const miss = Attempt { subject: :round(:rose), aim: Aim { sun: 0, tilt: -600 }, arrival: none }
 
 const hit = Attempt {
-  round: :honey,
+  subject: :round(:honey),
   aim: Aim { sun: 359, tilt: 600 },
   arrival: Light { bands: [0, 1, 2, 3, 4, 5, 10_000_000] },
 }
@@ -19,6 +19,19 @@ fn outcome(text: Str) -> (List<Attempt>, Int) {
 
 fn save_of(entries: [Text]) -> Text { `{"attempts":[` + entries.join(",") + `]}` }
 
+test "what the version before studies saved is read as it was, and written back the same" {
+  text = `{"attempts":[{"round":"rose","aim":{"sun":0,"tilt":-600}},`
+    + `{"round":"honey","aim":{"sun":359,"tilt":600},"arrival":{"bands":[0,1,2,3,4,5,10000000]}}]}`
+
+  expect outcome(text) == ([miss, hit], 0)
+  expect write(read(text) else panic("every text is read as something")) == text
+}
+
+test "a study's attempt is saved under its number" {
+  expect outcome(save_of([`{"round":"study-17","aim":{"sun":0,"tilt":-600}}`]))
+    == ([Attempt { ..miss, subject: :study(17) }], 0)
+}
+
 test "a whole save loses nothing, however it's spaced" (book: Sketchbook) {
   expect outcome(write(book)) == (book.attempts, 0)
   expect outcome(json.pretty(write(book))) == (book.attempts, 0)
@@ -27,6 +40,7 @@ test "a whole save loses nothing, however it's spaced" (book: Sketchbook) {
 fn not_attempts() -> List<Text> {
   changes: List<(Text, Text)> = [
     (`"honey"`, `"teal"`), (`"honey"`, `0`), (`"round":"honey",`, ""),
+    (`honey`, `study-0`), (`honey`, `study-101`), (`honey`, `study-07`), (`honey`, `study`),
     (`359`, `360`), (`359`, `-1`), (`359`, `35.9`), (`359`, `"359"`), (`359`, `1e999`),
     (`600`, `601`), (`600`, `-601`), (`600`, `null`), (`,"tilt":600`, ""),
     (`[0,`, `[-1,`), (`[0,`, `[`), (`[0,`, `[0,0,`), (`10000000`, `10000001`), (`"bands"`, `"b"`),

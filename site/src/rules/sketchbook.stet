@@ -5,12 +5,12 @@ import ./aim { Aim }
 import ./flight { Flight, fly }
 import ./judge { Swatch, black, judge, likeness }
 import ./light { Light }
-import ./rounds { Round }
+import ./subject { Subject }
 
-pub data Attempt { round: Round, aim: Aim, arrival: Light? }
-pub Attempt is Json
+pub data Attempt { subject: Subject, aim: Aim, arrival: Light? }
+pub Attempt is Json { subject as "round" }
 
-pub fn Attempt.swatch(self) -> Swatch { judge(@arrival, @round.target()) }
+pub fn Attempt.swatch(self) -> Swatch { judge(@arrival, @subject.target()) }
 
 // `lost` counts what couldn't be read, in the save that this came from.
 pub type Sketchbook { pub readonly attempts: List<Attempt> = [], pub readonly lost: Size = 0 }
@@ -46,50 +46,51 @@ pub proof fn damage_stays_in_its_attempt(entries: [Attempt?], at: Size) {
     == if entries[at] is some(attempt) { earlier + [attempt] + later } else { earlier + later }
 }
 
-pub fn Sketchbook.attempts_at(self, round: Round) -> List<Attempt> {
-  @attempts.filter(attempt => attempt.round == round)
+pub fn Sketchbook.attempts_at(self, subject: Subject) -> List<Attempt> {
+  @attempts.filter(attempt => attempt.subject == subject)
 }
 
-pub fn Sketchbook.swatches(self, round: Round) -> List<Swatch> {
-  // There's one swatch for each of the round's attempts, in the order that they were made.
-  claim result.size == @attempts.count(attempt => attempt.round == round)
-  claim every i, attempt in @attempts.filter(attempt => attempt.round == round) {
-    result[i] == judge(attempt.arrival, round.target())
+pub fn Sketchbook.swatches(self, subject: Subject) -> List<Swatch> {
+  // There's one swatch for each of the subject's attempts, in the order that they were made.
+  claim result.size == @attempts.count(attempt => attempt.subject == subject)
+  claim every i, attempt in @attempts.filter(attempt => attempt.subject == subject) {
+    result[i] == judge(attempt.arrival, subject.target())
   }
 
-  claim every swatch in result { swatch.score == likeness(swatch.color, round.target()) }
+  claim every swatch in result { swatch.score == likeness(swatch.color, subject.target()) }
   claim every swatch in result {
     if swatch.is_miss { swatch.color == black }
   }
 
-  @attempts_at(round).map(attempt => attempt.swatch())
+  @attempts_at(subject).map(attempt => attempt.swatch())
 }
 
 // The swatch that goes into the painting. Of two that tie, it's the earlier.
-pub fn Sketchbook.best(self, round: Round) -> Swatch? {
-  claim (result is none) == @swatches(round).is_empty()
+pub fn Sketchbook.best(self, subject: Subject) -> Swatch? {
+  claim (result is none) == @swatches(subject).is_empty()
   claim if result is some(best) {
-    @swatches(round).has(best) and every swatch in @swatches(round) { swatch.score <= best.score }
+    @swatches(subject).has(best)
+      and every swatch in @swatches(subject) { swatch.score <= best.score }
   }
 
-  @swatches(round).min_by(swatch => -swatch.score)
+  @swatches(subject).min_by(swatch => -swatch.score)
 }
 
-// This flies the pulse itself, so that an attempt can't be given the light of another aim or round.
+// This flies the pulse itself, so that an attempt can't be given the light of another aim or sky.
 // It returns that flight, to be played back.
-pub fn Sketchbook.record(edit self, round: Round, aim: Aim) -> ignorable Flight {
-  claim identical(result, fly(round.world, aim))
-  claim @attempts == old @attempts + [Attempt { round, aim, arrival: result.arrival() }]
+pub fn Sketchbook.record(edit self, subject: Subject, aim: Aim) -> ignorable Flight {
+  claim identical(result, fly(subject.world(), aim))
+  claim @attempts == old @attempts + [Attempt { subject, aim, arrival: result.arrival() }]
 
   // This is saved in place of any damaged text, so there's then nothing more to tell the player.
   claim @lost == 0
 
-  // The round gains exactly one swatch, judged from what arrived, and the others gain none.
-  claim @swatches(round) == old @swatches(round) + [judge(result.arrival(), round.target())]
-  claim every other: Round { other == round or @swatches(other) == old @swatches(other) }
+  // The subject gains exactly one swatch, judged from what arrived, and the others gain none.
+  claim @swatches(subject) == old @swatches(subject) + [judge(result.arrival(), subject.target())]
+  claim every other: Subject { other == subject or @swatches(other) == old @swatches(other) }
 
-  flight = fly(round.world, aim)
-  @attempts.push(Attempt { round, aim, arrival: flight.arrival() })
+  flight = fly(subject.world(), aim)
+  @attempts.push(Attempt { subject, aim, arrival: flight.arrival() })
   @lost = 0
   flight
 }

@@ -7,25 +7,25 @@ const into_space = Aim { sun: 0, tilt: 600 }
 const from_overhead = Aim { sun: 15, tilt: 0 }
 
 test "a new sketchbook has no swatches" {
-  expect Sketchbook().swatches(:honey) == [] and Sketchbook().best(:honey) is none
+  expect Sketchbook().swatches(:round(:honey)) == [] and Sketchbook().best(:round(:honey)) is none
 }
 
 test "swatches stay in order under their own round, and a miss is black" {
   var book = Sketchbook()
-  book.record(:honey, solution(:honey))
-  book.record(:rose, solution(:rose))
-  book.record(:honey, into_space)
-  book.record(:honey, into_space)
-  expect book.swatches(:honey).map(swatch => swatch.score) == [100, 0, 0]
-  expect book.swatches(:honey)[1].color == colors.rgb(0, 0, 0)
-  expect book.swatches(:rose).size == 1
-  expect book.as_of(2).swatches(:honey).size == 1 and book.as_of(9) == book
+  book.record(:round(:honey), solution(:honey))
+  book.record(:round(:rose), solution(:rose))
+  book.record(:round(:honey), into_space)
+  book.record(:round(:honey), into_space)
+  expect book.swatches(:round(:honey)).map(swatch => swatch.score) == [100, 0, 0]
+  expect book.swatches(:round(:honey))[1].color == colors.rgb(0, 0, 0)
+  expect book.swatches(:round(:rose)).size == 1
+  expect book.as_of(2).swatches(:round(:honey)).size == 1 and book.as_of(9) == book
 }
 
 test "a worse attempt never replaces the best one" {
   var book = Sketchbook()
-  for aim in [from_overhead, solution(:honey), into_space] { book.record(:honey, aim) }
-  expect book.best(:honey) == book.swatches(:honey)[1]
+  for aim in [from_overhead, solution(:honey), into_space] { book.record(:round(:honey), aim) }
+  expect book.best(:round(:honey)) == book.swatches(:round(:honey))[1]
 }
 
 test "a sketchbook reads back as it was saved" (book: Sketchbook) {
