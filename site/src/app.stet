@@ -18,9 +18,11 @@ import ./spectrum { Spectrum }
 import ./stage { Stage }
 
 // Starting over needs a yes from the player. Sending is the only other thing that saves, and it
-// can't begin a new sketchbook. One is only cut short to hide a pulse that's in the air.
+// can't erase the rounds. Neither can begin a new sketchbook, and one is only cut short to hide a
+// pulse that's in the air.
 claim before game.start_over() { dialog.confirm returned true }
-claim never uses Sketchbook.new except [game.start_over, game.saved_earlier]
+claim never uses Sketchbook.only_studies except [game.start_over]
+claim never uses Sketchbook.new except [game.saved_earlier]
 claim never uses Sketchbook.as_of except [Launch.hidden_from]
 
 // Attempts are left out only as a save is read.

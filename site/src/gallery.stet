@@ -43,8 +43,8 @@ view Exhibit() {
     <Painting/>
     <h2>{@title}</h2>
     <p class="tally">
-      "{progress.total_stars(game.book)} of {Round.all.size * 3} stars, "
-      "from {game.book.attempts.size.with_noun("pulse", "pulses")} of sunlight."
+      "{progress.painting_stars(game.book)} of {Round.all.size * 3} stars, "
+      "from {progress.painting_pulses(game.book).with_noun("pulse", "pulses")} of sunlight."
     </p>
     <footer>
       <button class="ghost" on.click={ask_to_start_over()}>"Start a new painting"</button>
@@ -56,7 +56,7 @@ view Exhibit() {
 action ask_to_start_over() {
   skip if running
 
-  detail = "This one and all of your swatches will be gone."
+  detail = "This one and its swatches will be gone. Your studies stay."
   if await dialog.confirm(
     "Start a new painting?",
     detail: detail,

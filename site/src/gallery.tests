@@ -1,6 +1,9 @@
+import json
 import test_tabs { BrowserTab, css, role }
 import ./helpers { attempt, open_game, swatches }
+import ./rules/aim { Aim }
 import ./rules/rounds { Round, solution }
+import ./rules/sketchbook { Sketchbook }
 
 with test_tabs
 
@@ -56,4 +59,23 @@ test "starting over asks first, and then clears everything" {
   tab.reload()
   tab.click("Round 5: Rose")
   expect swatches(tab) == []
+}
+
+test "starting over keeps the studies, even one that this tab hasn't heard of" {
+  tab = open_game()
+  attempt(tab, -40, 290)
+  var book = Sketchbook()
+  book.record(:round(:honey), solution(:honey))
+  book.record(:study(5), Aim { sun: 310, tilt: 600 })
+  tab.store(:unsent, "sketchbook", json.encode(book), is_heard: false)
+
+  tab.click("Look at her painting")
+  tab.click("Start a new painting")
+  expect tab.is_visible("This one and its swatches will be gone. Your studies stay.")
+  tab.click("Start over")
+  expect tab.is_visible("Color 1 of 8") and swatches(tab) == []
+  tab.reload()
+  expect tab.is_visible("Study 5") and swatches(tab) == ["miss"]
+  tab.click("Look at her painting")
+  expect tab.texts(css(".tally")) == ["0 of 24 stars, from 0 pulses of sunlight."]
 }

@@ -97,10 +97,10 @@ pub fn open(next: Subject) {
 
 pub fn start_over() {
   forget_chosen()
-  @saved.set(Sketchbook())
+  @saved.change((edit newest) => newest = newest.only_studies())
   @subject = first_round
   @aim = first_round.opening_aim()
-  @hinted = Set<Subject>()
+  @hinted.retain(it => it is :study(_))
 }
 
 // A pulse in the air is always the chosen attempt, so it goes too.
@@ -158,6 +158,7 @@ fn save_and_launch() -> Size {
 
     // It never makes an empty or a shortened sketchbook, to save in place of the newest.
     claim Sketchbook.new never called and Sketchbook.as_of never called
+    claim Sketchbook.only_studies never called
 
     Launch(edit newest, sent_in, sent_at)
   })

@@ -5,7 +5,12 @@ import ./subject { Subject }
 import ./sketchbook { Attempt, Sketchbook }
 
 // Other files can't make one except by `Launch.new`, so no pulse flies without being recorded.
-pub type Launch { pub readonly flight: Flight, attempts_before: Size, pub is_hurried: Bool = false }
+pub type Launch {
+  pub readonly flight: Flight,
+  subject: Subject,
+  tries_before: Size,
+  pub is_hurried: Bool = false,
+}
 
 pub fn Launch.new(edit book: Sketchbook, subject: Subject, aim: Aim) -> Launch {
   // The flight that's shown is this aim's in this sky, and the one attempt that's added is its.
@@ -20,9 +25,19 @@ pub fn Launch.new(edit book: Sketchbook, subject: Subject, aim: Aim) -> Launch {
     }
   }
 
-  attempts_before = book.attempts.size
-  Launch { flight: book.record(subject, aim), attempts_before }
+  // A study's pulse stays hidden even if that tab starts a new painting.
+  claim every later: Sketchbook {
+    if subject is :study(_) and later.attempts.starts_with(book.only_studies().attempts) {
+      result.hidden_from(later).attempts == (old book).only_studies().attempts
+    }
+  }
+
+  tries_before = book.attempts.count(attempt => attempt.subject == subject)
+  Launch { flight: book.record(subject, aim), subject, tries_before }
 }
 
-// The sketchbook without this pulse's attempt, or any that came after it.
-pub fn Launch.hidden_from(self, book: Sketchbook) -> Sketchbook { book.as_of(@attempts_before) }
+// The sketchbook without this pulse's attempt, or any that came after it. Its position in the
+// whole book isn't kept, since that changes when a new painting is started.
+pub fn Launch.hidden_from(self, book: Sketchbook) -> Sketchbook {
+  book.as_of(book.position_of(@subject, @tries_before))
+}

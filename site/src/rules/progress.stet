@@ -2,7 +2,7 @@
 import colors { Color }
 import ./judge { likeness, stars_for }
 import ./rounds { Round }
-import ./sketchbook { Sketchbook }
+import ./sketchbook { Attempt, Sketchbook }
 import ./studies { all_studies }
 import ./subject { Subject }
 
@@ -15,7 +15,13 @@ pub fn stars(book: Sketchbook, subject: Subject) -> Int {
   stars_for(book.best(subject)?.score else 0)
 }
 
-pub fn total_stars(book: Sketchbook) -> Int { Round.all.sum(round => stars(book, :round(round))) }
+pub fn painting_stars(book: Sketchbook) -> Int {
+  Round.all.sum(round => stars(book, :round(round)))
+}
+
+pub fn painting_pulses(book: Sketchbook) -> Int {
+  book.attempts.count(attempt => attempt.subject is :round(_))
+}
 
 // The color for this round's part of the painting, or none while that's still bare.
 pub fn paint(book: Sketchbook, round: Round) -> Color? {
@@ -36,6 +42,14 @@ pub fn paint(book: Sketchbook, round: Round) -> Color? {
 
   best = try book.best(:round(round))
   if stars_for(best.score) > 0 { best.color } else { none }
+}
+
+// Playing a study never changes the painting's colors, its stars or its count of pulses.
+pub proof fn studies_leave_the_painting_alone(was: Sketchbook, now: Sketchbook, added: Attempt) {
+  require added.subject is :study(_) and now.attempts == was.attempts + [added]
+  claim every round: Round { paint(now, round) == paint(was, round) }
+  claim painting_stars(now) == painting_stars(was)
+  claim painting_pulses(now) == painting_pulses(was)
 }
 
 pub fn is_finished(book: Sketchbook) -> Bool {

@@ -14,7 +14,7 @@ test "a poor match leaves its part bare" {
   var book = Sketchbook()
   book.record(:round(:honey), Aim { sun: 15, tilt: 0 })
   expect book.best(:round(:honey))?.is_miss == false
-  expect paint(book, :honey) is none and total_stars(book) == 0
+  expect paint(book, :honey) is none and painting_stars(book) == 0
 }
 
 test "the next round skips those that are painted, and goes round to the start" {
@@ -22,7 +22,7 @@ test "the next round skips those that are painted, and goes round to the start" 
   expect next_bare(book, :round(:honey)) == some(:round(:orange))
   expect next_bare(book, :round(:ochre)) == some(:round(:rose))
   expect next_bare(book, :round(:mulberry)) == some(:round(:orange))
-  expect total_stars(book) == 12
+  expect painting_stars(book) == 12
   expect next_bare(solved(Round.all), :round(:honey)) is none
 }
 
@@ -37,5 +37,5 @@ test "the next study skips those that have a star, and goes round from 100 to 1"
   expect next_bare(book, :study(100)) == some(:study(2))
   for study in [Subject.study(2), Subject.study(50)] { book.record(study, study.solution()) }
   expect next_bare(book, :study(100)) is none
-  expect not is_finished(book) and total_stars(book) == 21
+  expect not is_finished(book) and painting_stars(book) == 21 and painting_pulses(book) == 7
 }

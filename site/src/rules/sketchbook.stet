@@ -5,6 +5,8 @@ import ./aim { Aim }
 import ./flight { Flight, fly }
 import ./judge { Swatch, black, judge, likeness }
 import ./light { Light }
+import ./rounds { Round }
+import ./studies { Study }
 import ./subject { Subject }
 
 pub data Attempt { subject: Subject, aim: Aim, arrival: Light? }
@@ -93,6 +95,40 @@ pub fn Sketchbook.record(edit self, subject: Subject, aim: Aim) -> ignorable Fli
   @attempts.push(Attempt { subject, aim, arrival: flight.arrival() })
   @lost = 0
   flight
+}
+
+// What's left when a new painting is started.
+pub fn Sketchbook.only_studies(self) -> Sketchbook {
+  claim result.attempts == @attempts.filter(attempt => attempt.subject is :study(_))
+  claim result.lost == 0
+
+  // The painting is bare, and no study has changed.
+  claim every round: Round { result.swatches(:round(round)).is_empty() }
+  claim every study: Study {
+    result.attempts_at(:study(study)) == @attempts_at(:study(study))
+  }
+
+  claim every study: Study { result.swatches(:study(study)) == @swatches(:study(study)) }
+
+  Sketchbook { attempts: @attempts.filter(attempt => attempt.subject is :study(_)) }
+}
+
+// The position of the subject's attempt that has `tries` before it, or the end if there's none.
+pub fn Sketchbook.position_of(self, subject: Subject, tries: Size) -> Size {
+  claim every at, attempt in @attempts {
+    if attempt.subject == subject and @attempts[..at].count(it => it.subject == subject) == tries {
+      result == at
+    }
+  }
+
+  var seen = 0
+  for at, attempt in @attempts {
+    if attempt.subject != subject { continue }
+    if seen == tries { return at }
+    seen += 1
+  }
+
+  @attempts.size
 }
 
 // The sketchbook as it was when it held only this many attempts.

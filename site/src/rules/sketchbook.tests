@@ -31,3 +31,14 @@ test "a worse attempt never replaces the best one" {
 test "a sketchbook reads back as it was saved" (book: Sketchbook) {
   expect json.try_decode<Sketchbook>(json.encode(book))?.attempts == book.attempts
 }
+
+test "a new painting keeps the studies' attempts, in order" {
+  var book = Sketchbook()
+  for subject in [Subject.study(9), Subject.round(:rose), Subject.study(2), Subject.study(9)] {
+    book.record(subject, into_space)
+  }
+
+  expect book.only_studies().attempts.map(it => it.subject.number()) == [9, 2, 9]
+  expect book.position_of(:study(9), 1) == 3 and book.only_studies().position_of(:study(9), 1) == 2
+  expect book.position_of(:study(9), 2) == 4
+}
