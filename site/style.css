@@ -60,6 +60,10 @@ body { margin: 0; background: var(--space) }
   color: var(--ink);
 }
 
+.picker { display: grid; gap: 0.4rem }
+.picker .studies { min-height: 2rem; padding-block: 0 }
+.studies { border: 1px solid var(--rule); background: none }
+
 .rounds { display: grid; grid-template-columns: repeat(8, 1fr) }
 .rounds button { display: grid; justify-items: center; gap: 0.35rem; padding: 0.3rem 0 0.1rem; font-size: 0.7rem }
 
@@ -103,6 +107,7 @@ dialog footer { display: flex; flex-wrap: wrap; justify-content: flex-end; gap: 
 
 .exhibit { width: min(52rem, 100vw - 2rem, 160dvh - 24rem); min-width: 18rem; max-width: none }
 .exhibit h2 { margin: 0; font-style: italic }
+.study-sheet { width: min(40rem, 100vw - 1rem); max-width: none; padding: 1rem min(1.5rem, 3vw) }
 .tally { margin: 0; color: var(--faint-ink) }
 
 .tools, .gestures { grid-area: sky; z-index: 1 }
@@ -135,11 +140,16 @@ dialog footer { display: flex; flex-wrap: wrap; justify-content: flex-end; gap: 
   .round-title { font-size: 1.25rem }
 }
 
+/* On a phone that's held sideways, the colors make way for Send. */
+@media (height < 30rem) {
+  .picker, .easel { order: 1 }
+}
+
 /* On an upright screen the studio goes below the sky, with what each attempt needs at its top. */
 @media (orientation: portrait) {
   .game { grid-template: "sky" min(100vw + 2.5rem, 57dvh) "studio" auto / minmax(0, 1fr); min-height: 100dvh }
   .studio { padding-inline: max(1rem, 50vw - 17rem); border-radius: 1rem 1rem 0 0; overflow: visible }
-  .rounds, .easel { order: 1 }
+  .picker, .easel { order: 1 }
   .actions { order: -1; margin: 0 0 0.3rem }
   .easel { flex-basis: 14rem; margin-block: 0.5rem }
 }

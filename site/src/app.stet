@@ -16,6 +16,7 @@ import ./rules/subject { Subject }
 import ./space
 import ./spectrum { Spectrum }
 import ./stage { Stage }
+import ./study_sheet { StudiesButton, StudySheet }
 
 // Starting over needs a yes from the player. Sending is the only other thing that saves, and it
 // can't erase the rounds. Neither can begin a new sketchbook, and one is only cut short to hide a
@@ -50,7 +51,10 @@ view Page() {
       <Help/>
     </div>
     <div class="studio light">
-      <RoundPicker/>
+      <div class="picker">
+        <RoundPicker/>
+        <StudiesButton on.open={study_sheet.open()}/>
+      </div>
       <h2 class="round-title">
         {game.subject.title()}
         if game.subject is :round(round) {
@@ -64,6 +68,7 @@ view Page() {
       <Swatches/>
       <Hint/>
       <Gallery/>
+      <StudySheet/>
       <tooltips.Tooltips/>
     </div>
   </main>

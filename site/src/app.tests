@@ -13,11 +13,24 @@ test "on a phone, the sky, both swatches and the button fit on one screen" {
   expect button.y + button.height - sky.y < F64(height) - 30.0
 }
 
+test "on a phone that's held sideways, Send needs no scrolling" {
+  tab = open_game()
+  tab.resize(844, 390)
+  button = tab.bounding_box("Send a pulse")
+  expect button.y + button.height <= 390.0
+}
+
 test "every dialog opens at its top, on a small screen that's held either way" {
   tab = open_game()
   (width, height) = each((568, 320), (320, 568))
   tab.resize(width, height)
-  for button in each(["How to play"][..], ["Look at her painting", "Start a new painting"][..]) {
+  ways: List<List<Text>> = [
+    ["How to play"],
+    ["Studies"],
+    ["Look at her painting", "Start a new painting"],
+  ]
+
+  for button in each(ways) {
     tab.click(button)
     newest = tab.count(css("dialog")) - 1
     beginning = tab.bounding_boxes(css("dialog > :first-child"))[newest]

@@ -5,22 +5,28 @@ import ./game
 import ./painting { Brushwork, Painting }
 import ./rules/progress
 import ./rules/rounds { Round }
+import ./study_sheet { StudiesButton }
 import ./tall_dialog { TallDialog }
 
 var is_open = false
 
 live next_bare = progress.next_bare(game.book, game.subject)
 
-// This appears once the round's color has been painted.
+// This appears once the round or the study has a star.
 pub view Onward() {
   if progress.stars(game.book, game.subject) == 0 { return }
-  <button
-    class="onward"
-    on.click={if @next_bare is some(next) { game.open(next) } else { @is_open = true }}
-  >
-    if @next_bare is none { "Unveil it" } else { "Next color" }
+  <button class="onward" on.click={go_on()}>
+    if @next_bare is none and game.subject is :round(_) { "Unveil it" } else { "Next color" }
     <Icon name={icons.arrow_right}/>
   </button>
+}
+
+fn go_on() {
+  if @next_bare is some(next) { return game.open(next) }
+  match game.subject {
+    :round(_) => @is_open = true
+    :study(_) => study_sheet.open()
+  }
 }
 
 pub view Gallery() {
@@ -33,11 +39,8 @@ pub view Gallery() {
 }
 
 view Exhibit() {
-  live title = if progress.is_finished(game.book) {
-    "Sunset, in your light"
-  } else {
-    "Sunset, unfinished"
-  }
+  live is_finished = progress.is_finished(game.book)
+  live title = if @is_finished { "Sunset, in your light" } else { "Sunset, unfinished" }
 
   <TallDialog class="exhibit" aria-label={@title} on.close={@is_open = false}>
     <Painting/>
@@ -48,6 +51,14 @@ view Exhibit() {
     </p>
     <footer>
       <button class="ghost" on.click={ask_to_start_over()}>"Start a new painting"</button>
+      if @is_finished {
+        <StudiesButton
+          on.open={
+            @is_open = false
+            study_sheet.open()
+          }
+        />
+      }
       <button class="primary" autofocus on.click={@is_open = false}>"Back to the sky"</button>
     </footer>
   </TallDialog>

@@ -41,6 +41,13 @@ test "the whole game can be played through to the finished painting" {
   expect tab.is_visible(role(:dialog, "Sunset, in your light"))
   expect tab.texts(css(".tally")) == ["24 of 24 stars, from 9 pulses of sunlight."]
   expect tab.count(css(".bare")) == 0 and fill(tab, "lake") == "#ed8d20ff"
+
+  tab.click(css(".exhibit .studies"))
+  expect tab.count(role(:dialog)) == 1 and tab.is_focused("Study 1, 0 stars")
+  expect tab.texts(css(".tally")) == ["0 of 300 stars, from 0 pulses of sunlight."]
+  tab.press("enter")
+  tab.click("Look at her painting")
+  expect tab.is_visible(role(:dialog, "Sunset, in your light"))
 }
 
 test "starting over asks first, and then clears everything" {
@@ -49,6 +56,7 @@ test "starting over asks first, and then clears everything" {
   attempt(tab, 26, -328)
   tab.click("Look at her painting")
   expect tab.is_visible(role(:dialog, "Sunset, unfinished"))
+  expect tab.count(css(".exhibit .studies")) == 0
   tab.click("Start a new painting")
   tab.press("escape")
   expect tab.texts(css(".tally")) == ["3 of 24 stars, from 1 pulse of sunlight."]

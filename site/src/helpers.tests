@@ -1,5 +1,6 @@
 // Steps and questions that the page's tests share.
 import test_tabs { BrowserTab, TestColor, becomes_true, css, open_tab, wait }
+import ./rules/studies { Study, setting }
 import ./rules/vector { Vector }
 
 // At this size the sky is 956 pixels square, so a pixel is one unit of the world.
@@ -47,6 +48,32 @@ pub fn attempt(tab: BrowserTab, sun: Int, tilt: Int) {
 
 pub fn start_over(tab: BrowserTab) {
   for button in ["Look at her painting", "Start a new painting", "Start over"] { tab.click(button) }
+}
+
+// It passes outside the air, in any sky.
+pub fn wide_shot(tab: BrowserTab) { attempt(tab, -50, 600) }
+
+pub fn match_study(tab: BrowserTab, study: Study) {
+  attempt(tab, setting(study).solution.sun_from_top(), setting(study).solution.tilt)
+}
+
+pub fn choose_study(tab: BrowserTab, study: Study) {
+  tab.click("Studies")
+  tab.click(css("#choice-{study}"))
+}
+
+pub fn title(tab: BrowserTab) -> Text { tab.texts(css(".round-title")).join("") }
+
+// What the sheet says, and then what the painting says.
+pub fn tallies(tab: BrowserTab) -> List<Text> {
+  var words = List<Text>()
+  for button in ["Studies", "Look at her painting"] {
+    tab.click(button)
+    words.append(tab.texts(css(".tally")))
+    tab.press("escape")
+  }
+
+  words
 }
 
 // The words under each of the round's swatches.

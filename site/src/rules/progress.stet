@@ -1,4 +1,5 @@
-// How far her painting has come. Each round's best swatch colors one part of it.
+// How far her painting and her studies have come. Each round's best swatch colors one part of
+// the painting.
 import colors { Color }
 import ./judge { likeness, stars_for }
 import ./rounds { Round }
@@ -21,6 +22,12 @@ pub fn painting_stars(book: Sketchbook) -> Int {
 
 pub fn painting_pulses(book: Sketchbook) -> Int {
   book.attempts.count(attempt => attempt.subject is :round(_))
+}
+
+pub fn study_stars(book: Sketchbook) -> Int { all_studies.sum(study => stars(book, :study(study))) }
+
+pub fn study_pulses(book: Sketchbook) -> Int {
+  book.attempts.count(attempt => attempt.subject is :study(_))
 }
 
 // The color for this round's part of the painting, or none while that's still bare.
@@ -59,6 +66,10 @@ pub fn is_finished(book: Sketchbook) -> Bool {
 // The first round or study after this one that has no star, going round to the start. It's none
 // once they all have one.
 pub fn next_bare(book: Sketchbook, after: Subject) -> Subject? {
+  // A round leads to a round and a study to a study, and never to one that has a star.
+  claim if result is some(next) { series_of(after).has(next) and stars(book, next) == 0 }
+  claim (result is none) == series_of(after).all(subject => stars(book, subject) > 0)
+
   bare = series_of(after).filter(subject => stars(book, subject) == 0)
   bare.first_where(subject => subject.number() > after.number()) else bare.first()
 }

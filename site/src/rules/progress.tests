@@ -38,4 +38,5 @@ test "the next study skips those that have a star, and goes round from 100 to 1"
   for study in [Subject.study(2), Subject.study(50)] { book.record(study, study.solution()) }
   expect next_bare(book, :study(100)) is none
   expect not is_finished(book) and painting_stars(book) == 21 and painting_pulses(book) == 7
+  expect study_stars(book) == 300 and study_pulses(book) == 101
 }
