@@ -6,7 +6,7 @@ import ./controls { Controls, press_key }
 import ./gallery { Gallery }
 import ./game
 import ./help { Help, Hint }
-import ./notice { Notice }
+import ./notice { Notices }
 import ./rules/launch { Launch }
 import ./rules/progress
 import ./rules/rounds { Round }
@@ -42,7 +42,7 @@ claim never uses game.send_or_hurry except [controls.SendButton, press_key]
 view Page() {
   <main class="game dark" on.mount={space.listen()} on.keydown={press_key(event)}>
     <div class="outdoors">
-      <Notice/>
+      <Notices/>
       <header class="masthead">
         <h1>"Aim for " <em>"That Orange"</em></h1>
       </header>

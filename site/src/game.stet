@@ -1,9 +1,11 @@
 // The state of play, and everything that the player can do to it.
+import router
 import storage
 import ./paint/beam { afterglow }
 import ./rules/aim { Aim }
 import ./rules/flight { fly }
 import ./rules/launch { Launch }
+import ./rules/link { Link }
 import ./rules/progress
 import ./rules/save
 import ./rules/sketchbook { Attempt, Sketchbook }
@@ -27,9 +29,12 @@ live saved = storage.slot(
   on.outside_change: forget_if_erased(),
 )
 
-// The page opens where the player left off.
-pub var subject = @saved.value.attempts.last()?.subject else first_round
-pub var aim = @saved.value.attempts.last()?.aim else first_round.opening_aim()
+// The page opens at the study in its address, or else where the player left off.
+pub var subject = subject_for(Link.from_fragment(router.fragment()))
+pub var aim = latest_aim(@saved.value, @subject)
+
+// Whether the address named a study that there isn't, since the last send or move.
+pub var is_link_broken = false
 
 var launch: Launch? = none
 var hinted = Set<Subject>()
@@ -88,17 +93,50 @@ pub live can_ask_for_hint =
 // Where a pulse would go if it were sent now. The player is shown only the start of it.
 pub live prospect = fly(@subject.world(), @aim)
 
+fn subject_for(link: Link) -> Subject {
+  if link is :study(study) { return :study(study) }
+  @saved.value.attempts.last()?.subject else first_round
+}
+
+fn latest_aim(book: Sketchbook, subject: Subject) -> Aim {
+  book.attempts.last_where(it => it.subject == subject)?.aim else subject.opening_aim()
+}
+
+task follow_address {
+  restart on router.fragment()
+
+  link = Link.from_fragment(router.fragment())
+  if link == link_to(@subject) { return }
+  open(subject_for(link))
+  @is_link_broken = link == :broken
+}
+
+fn link_to(subject: Subject) -> Link {
+  if subject is :study(study) { :study(study) } else { :plain }
+}
+
+fn show_in_address() {
+  if Link.from_fragment(router.fragment()) == link_to(@subject) { return }
+  (page, _) = router.url.cut('#')
+  address: Text = if @subject is :study(_) { "{page}#{@subject}" } else { page }
+  router.replace(Href.on_this_site(address) else panic("the page's own address is on its site"))
+}
+
 pub fn open(next: Subject) {
-  if next == @subject { return }
-  forget_chosen()
-  @subject = next
-  @aim = @attempts.last()?.aim else next.opening_aim()
+  if next != @subject {
+    forget_chosen()
+    @subject = next
+    @aim = latest_aim(@saved.value, next)
+  }
+
+  @is_link_broken = false
+  show_in_address()
 }
 
 pub fn start_over() {
   forget_chosen()
   @saved.change((edit newest) => newest = newest.only_studies())
-  @subject = first_round
+  open(first_round)
   @aim = first_round.opening_aim()
   @hinted.retain(it => it is :study(_))
 }
@@ -140,6 +178,7 @@ fn send() {
 
   // The card will show this attempt, even if another tab adds a later one before it lands.
   @up_to_chosen = @saved.value.attempts_at(@subject)
+  @is_link_broken = false
   @step = 0.0
   play_back(F64(last_step))
 }

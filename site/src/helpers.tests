@@ -4,8 +4,8 @@ import ./rules/studies { Study, setting }
 import ./rules/vector { Vector }
 
 // At this size the sky is 956 pixels square, so a pixel is one unit of the world.
-pub fn open_game(browser: Str = "tab") -> BrowserTab {
-  tab = open_tab("/", browser: browser)
+pub fn open_game(address: Str = "/", browser: Str = "tab") -> BrowserTab {
+  tab = open_tab(address, browser: browser)
   tab.resize(1356, 956)
   tab.set_frame_rate(5)
   wait(400ms)

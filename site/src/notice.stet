@@ -1,19 +1,31 @@
-// Tells the player when the page is without something that they had saved.
+// Tells the player when the page is without something that they had saved, or had asked for.
 import browser
 import ./game
 
-pub view Notice() {
-  if game.lost > 0 { <Alert/> }
+pub view Notices() {
+  <div id="notices" class="notices">
+    if game.lost > 0 {
+      <Alert>
+        if game.is_new {
+          "Your saved swatches couldn't be read, so this painting starts afresh."
+        } else {
+          "{game.lost.with_noun("saved swatch", "saved swatches")} couldn't be read. "
+          "The rest are here."
+        }
+      </Alert>
+    }
+    if game.is_link_broken { <Alert>"There's no such study."</Alert> }
+  </div>
 }
 
-view Alert() {
+view Alert(children: view()) {
   var is_redrawn = false
 
   task make_known {
     // Until it has loaded, the browser keeps going back to where the page was scrolled before.
     if document.ready_state != :complete { await Window.wait_for(["load"]) }
     _ = await Window.next_frame()
-    Window.scroll_into_view("notice")
+    Window.scroll_into_view("notices")
 
     // A screen reader may pass over an alert that comes with the page, but not one that comes
     // later.
@@ -21,11 +33,5 @@ view Alert() {
     @is_redrawn = true
   }
 
-  <p id="notice" class="notice" role="alert" key={@is_redrawn}>
-    if game.is_new {
-      "Your saved swatches couldn't be read, so this painting starts afresh."
-    } else {
-      "{game.lost.with_noun("saved swatch", "saved swatches")} couldn't be read. The rest are here."
-    }
-  </p>
+  <p class="notice" role="alert" key={@is_redrawn}>children()</p>
 }

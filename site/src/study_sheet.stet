@@ -14,6 +14,13 @@ var is_open = false
 
 pub fn open() { @is_open = true }
 
+// The address can open a study too, and the sheet would hide it.
+task close_on_move {
+  restart on game.subject
+
+  @is_open = false
+}
+
 pub view StudiesButton(on.open) {
   <button class="studies" on.click={on.open()}><Icon name={icons.palette}/>"Studies"</button>
 }
