@@ -29,8 +29,11 @@ live saved = storage.slot(
   on.outside_change: forget_if_erased(),
 )
 
+// This is the fragment as it's spelled, since a study has just one address.
+live link = Link.from_fragment(router.url.cut('#').1 else "")
+
 // The page opens at the study in its address, or else where the player left off.
-pub var subject = subject_for(Link.from_fragment(router.fragment()))
+pub var subject = linked_subject()
 pub var aim = latest_aim(@saved.value, @subject)
 
 // Whether the address named a study that there isn't, since the last send or move.
@@ -93,8 +96,8 @@ pub live can_ask_for_hint =
 // Where a pulse would go if it were sent now. The player is shown only the start of it.
 pub live prospect = fly(@subject.world(), @aim)
 
-fn subject_for(link: Link) -> Subject {
-  if link is :study(study) { return :study(study) }
+fn linked_subject() -> Subject {
+  if @link is :study(study) { return :study(study) }
   @saved.value.attempts.last()?.subject else first_round
 }
 
@@ -103,12 +106,12 @@ fn latest_aim(book: Sketchbook, subject: Subject) -> Aim {
 }
 
 task follow_address {
-  restart on router.fragment()
+  restart on @link
 
-  link = Link.from_fragment(router.fragment())
-  if link == link_to(@subject) { return }
-  open(subject_for(link))
-  @is_link_broken = link == :broken
+  if @link == link_to(@subject) { return }
+  is_broken = @link == :broken
+  open(linked_subject())
+  @is_link_broken = is_broken
 }
 
 fn link_to(subject: Subject) -> Link {
@@ -116,10 +119,11 @@ fn link_to(subject: Subject) -> Link {
 }
 
 fn show_in_address() {
-  if Link.from_fragment(router.fragment()) == link_to(@subject) { return }
-  (page, _) = router.url.cut('#')
-  address: Text = if @subject is :study(_) { "{page}#{@subject}" } else { page }
-  router.replace(Href.on_this_site(address) else panic("the page's own address is on its site"))
+  if @link == link_to(@subject) { return }
+  if @subject is :study(_) { return router.replace("#{@subject}") }
+
+  // A path that begins with two slashes would be taken for another site.
+  router.replace(Href.on_this_site(router.url.cut('#').0) else "/")
 }
 
 pub fn open(next: Subject) {

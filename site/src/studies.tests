@@ -166,7 +166,7 @@ test "a study's damaged attempt is left out and counted" {
 }
 
 test "a study that there isn't is said to be missing until the next send or move" {
-  tab = open_game(address: "/#study-{each("0", "07", "x", "")}")
+  tab = open_game(address: "/#study-{each("0", "07", "x", "", "%37")}")
   expect title(tab) == "Honey Color 1 of 8" and tab.address() == "/"
   for button in ["Increase Sun", "Studies", "Close"] { tab.click(button) }
   wait(1m)
