@@ -3,15 +3,18 @@
 import json
 import random
 import test_tabs { BrowserTab, TabStorageArea, becomes_true, css, role }
-import ./helpers { attempt, open_game, readings, start_over, swatches }
+import ./helpers { attempt, open_game, readings, start_over, swatches, title }
 import ./rules/aim { Aim, Tilt }
 import ./rules/flight { fly }
-import ./rules/rounds { Round }
 import ./rules/sketchbook { Attempt }
+import ./rules/subject { Subject }
 
 with test_tabs
 
-type Move = send | start_over | reload | spoil_attempt | cut_short
+const honey = Subject.round(:honey)
+const study = Subject.study(3)
+
+type Move = send | send_in_study | start_over | reload | spoil_attempt | cut_short
 
 // An entry is none once it has been spoiled.
 data Save { entries: List<Attempt?> = [], is_cut: Bool = false }
@@ -59,26 +62,34 @@ type Model {
 }
 
 // No two pulses have the same aim, so none can pass for another.
-fn Model.next_attempt(edit self) -> Attempt {
+fn Model.next_attempt(edit self, subject: Subject) -> Attempt {
   @pulses_sent += 1
   aim = Aim { sun: 335, tilt: Tilt(250 + @pulses_sent * 4) }
-  Attempt { subject: :round(:honey), aim, arrival: fly(Round.honey.world, aim).arrival() }
+  Attempt { subject, aim, arrival: fly(subject.world(), aim).arrival() }
+}
+
+fn go_to(tab: BrowserTab, subject: Subject) {
+  if subject == honey { tab.click("Round 1: Honey") } else { tab.visit("/#{subject}") }
 }
 
 fn Model.make(edit self, move: Move, edit rng: random.Rng) {
   tab = @tabs[rng.below(@tabs.size)]
   match move {
-    :send => {
-      sent = @next_attempt()
+    :send | :send_in_study => {
+      sent = @next_attempt(if move == :send { honey } else { study })
+      go_to(tab, sent.subject)
       attempt(tab, sent.aim.sun_from_top(), sent.aim.tilt)
       (@save, @area) = (Save { entries: (@save.readable() + [sent]).map(it => some(it)) }, :unsent)
     }
     :start_over => {
       start_over(tab)
-      (@save, @area) = (Save {}, :unsent)
+      kept = @save.readable().filter(it => it.subject == study)
+      (@save, @area) = (Save { entries: kept.map(it => some(it)) }, :unsent)
     }
     :reload => {
+      go_to(tab, honey)
       tab.reload()
+      expect title(tab).starts_with((@save.readable().last()?.subject else honey).title())
       tilt = @save.readable().last()?.aim.tilt else 300
       expect readings(tab) == ["-25°", "{tilt / 10}.{tilt % 10}°"]
     }
@@ -100,10 +111,12 @@ fn Model.store_and_reload(self, edit rng: random.Rng) {
 }
 
 fn Model.expect_shown(self) {
-  scores: List<Text> =
-    @save.readable().map(it => if it.arrival is none { "miss" } else { "{it.swatch().score}" })
-
   for tab in @tabs {
+    here = if title(tab) == "Study 3" { study } else { honey }
+    scores: List<Text> = @save.readable()
+      .filter(it => it.subject == here)
+      .map(it => if it.arrival is none { "miss" } else { "{it.swatch().score}" })
+
     expect swatches(tab) == scores
     expect tab.texts(role(:alert)) == @save.notices()
   }
@@ -112,13 +125,16 @@ fn Model.expect_shown(self) {
 test "whatever is damaged, the page shows all that's left and no more, and says what's missing" {
   set_time_limit(5m)
   var rng = random.new(each(1, 2, 3)), model = Model { tabs: [open_game(), open_game()] }
-  for _ in 0..5 { model.save.entries.push(model.next_attempt()) }
+  for subject in [honey, honey, study, honey, honey, study, honey] {
+    model.save.entries.push(model.next_attempt(subject))
+  }
+
   model.store_and_reload(edit rng)
   model.expect_shown()
 
   // Sends come oftenest, so that there's something to lose.
   moves: List<Move> = Move.all + [:send, :send, :spoil_attempt]
-  for _ in 0..20 {
+  for _ in 0..23 {
     model.make(moves[rng.below(moves.size)], edit rng)
     model.expect_shown()
   }

@@ -1,41 +1,46 @@
-// Another tab can add to the sketchbook or erase it at any moment. Whatever it does, this tab has
-// to show the attempt that its player last sent or pressed for as long as that exists, and
-// otherwise the latest.
+// Another tab can add to the sketchbook or start a new painting at any moment. Whatever it does,
+// this tab has to show the attempt that its player last sent or pressed for as long as that exists,
+// and otherwise the latest.
 import json
 import random
 import test_tabs { BrowserTab, becomes_true, css }
 import ./helpers { aim_with_sliders, open_game }
 import ./rules/aim { Aim, Tilt }
 import ./rules/sketchbook { Sketchbook }
+import ./rules/subject { Subject }
 
 with test_tabs
 
-type Move = send | land | revisit | other_sends | other_starts_over
+type Move = send | land | revisit | other_sends | other_sends_elsewhere | other_starts_over
 
+// This tab stays on `subject`.
 type Model {
   tab: BrowserTab,
+  subject: Subject,
   book: Sketchbook = Sketchbook(),
-  // Both are positions in the book.
+  // Both are positions among the subject's attempts.
   chosen: Int? = none,
   in_the_air: Int? = none,
   pulses_sent: Int = 0,
 }
 
 // No two pulses have the same aim, so none can pass for another.
-fn Model.record(edit self) -> Aim {
+fn Model.record(edit self, subject: Subject) -> Aim {
   @pulses_sent += 1
   aim = Aim { sun: 335, tilt: Tilt(250 + @pulses_sent) }
-  @book.record(:round(:honey), aim)
+  @book.record(subject, aim)
   aim
 }
 
-fn Model.swatches_shown(self) -> Int { @in_the_air else @book.attempts.size }
+fn Model.tries(self) -> Int { @book.attempts.count(it => it.subject == @subject) }
+
+fn Model.swatches_shown(self) -> Int { @in_the_air else @tries() }
 
 fn Model.make(edit self, move: Move, edit rng: random.Rng) {
   match move {
     :send if @in_the_air is none => {
-      (@chosen, @in_the_air) = (@book.attempts.size, @book.attempts.size)
-      aim = @record()
+      (@chosen, @in_the_air) = (@tries(), @tries())
+      aim = @record(@subject)
       aim_with_sliders(@tab, aim.sun_from_top(), aim.tilt)
       @tab.click("Send a pulse")
     }
@@ -51,13 +56,23 @@ fn Model.make(edit self, move: Move, edit rng: random.Rng) {
       (@chosen, @in_the_air) = (index, none)
     }
     :other_sends => {
-      _ = @record()
+      _ = @record(@subject)
+      @tab.store(:unsent, "sketchbook", json.encode(@book))
+    }
+    :other_sends_elsewhere => {
+      for subject in [Subject.round(:rose), Subject.study(6)] { _ = @record(subject) }
       @tab.store(:unsent, "sketchbook", json.encode(@book))
     }
     :other_starts_over => {
+      erased = replace(edit @book, Sketchbook())
+      for kept in erased.attempts {
+        if kept.subject is :study(_) { @book.record(kept.subject, kept.aim) }
+      }
+
+      if @subject is :round(_) { (@chosen, @in_the_air) = (none, none) }
+
       // This tab may not hear of it until the new painting has some swatches.
-      (@book, @chosen, @in_the_air) = (Sketchbook(), none, none)
-      for _ in 0..rng.below(4) { _ = @record() }
+      for _ in 0..rng.below(4) { _ = @record(:round(:honey)) }
       @tab.store(:unsent, "sketchbook", json.encode(@book))
     }
   }
@@ -75,13 +90,15 @@ fn Model.expect_shown(self) {
   index = @chosen else (count - 1)
   expect @tab.count(css(".swatches li:nth-child({index + 1}) [aria-pressed=true]")) == 1
   expect @tab.attribute(css(".arrived .paint"), "fill")
-    == "{@book.swatches(:round(:honey))[index].color}ff"
+    == "{@book.swatches(@subject)[index].color}ff"
 }
 
 test "whatever another tab does, the card and the sky show only attempts that still exist" {
   set_time_limit(5m)
-  var rng = random.new(each(1, 2)), model = Model { tab: open_game() }
-  for _ in 0..60 {
+  subject = each(Subject.round(:honey), Subject.study(3))
+  tab = open_game(address: if subject is :study(_) { "/#{subject}" } else { "/" })
+  var rng = random.new(each(1, 2)), model = Model { tab, subject }
+  for _ in 0..72 {
     model.make(Move.all[rng.below(Move.all.size)], edit rng)
     model.expect_shown()
   }
