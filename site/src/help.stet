@@ -4,6 +4,7 @@ import widgets/shortcuts
 import ./controls { commands }
 import ./game
 import ./rules/judge { scores_for_stars }
+import ./rules/studies { study_count }
 import ./sound { SoundSwitch }
 import ./tall_dialog { TallDialog }
 
@@ -45,6 +46,12 @@ view Instructions(on.close) {
       "A match of {scores_for_stars[0]}% earns a star and a place in her painting. "
       "{scores_for_stars[1]}% earns two, and {scores_for_stars[2]}% three. "
       "Press any of your swatches to go back to that aim."
+    </p>
+    <p>
+      <strong>"Studies"</strong>
+      " are {study_count} single colors, each with a sky of its own, which you can try in any "
+      "order. Her request names what her light met on its way. To send one to a friend, copy the "
+      "page's address while it's open. They stay when you start a new painting."
     </p>
     <details>
       <summary>"Keys"</summary>

@@ -8,6 +8,7 @@ test "keys don't play the game while the instructions are open" {
   tab = open_game()
   tab.click("How to play")
   expect tab.has_text(role(:dialog), "A match of 85% earns a star")
+  expect tab.has_text(role(:dialog), "Studies are 100 single colors, each with a sky of its own")
   tab.press("right")
   tab.click("Got it")
   expect not tab.is_visible(role(:dialog)) and readings(tab) == ["-25°", "30.0°"]
