@@ -32,8 +32,32 @@ pub fn Launch.new(edit book: Sketchbook, subject: Subject, aim: Aim) -> Launch {
     }
   }
 
+  spec was = book
   tries_before = book.attempts.count(attempt => attempt.subject == subject)
-  Launch { flight: book.record(subject, aim), subject, tries_before }
+  sent = Launch { flight: book.record(subject, aim), subject, tries_before }
+  spec added = Attempt { subject, aim, arrival: sent.flight.arrival() }
+  prove every later: Sketchbook {
+    if subject is :study(_) and later.attempts.starts_with(book.only_studies().attempts) {
+      sent.hidden_from(later).attempts == was.only_studies().attempts
+    }
+  } by {
+    if subject is :study(_) and later.attempts.starts_with(book.only_studies().attempts) {
+      prove book.only_studies().attempts == was.only_studies().attempts + [added]
+      prove was.only_studies().attempts.count(attempt => attempt.subject == subject) == tries_before
+      hides_from_its_attempt(sent, was.only_studies().attempts, added, later)
+    }
+  }
+
+  sent
+}
+
+proof fn hides_from_its_attempt(sent: Launch, earlier: [Attempt], added: Attempt, now: Sketchbook) {
+  require added.subject == sent.subject and now.attempts.starts_with(earlier + [added])
+  require earlier.count(attempt => attempt.subject == sent.subject) == sent.tries_before
+  claim sent.hidden_from(now).attempts == earlier
+
+  prove now.attempts[..earlier.size] == earlier and now.attempts[earlier.size] == added
+  prove now.position_of(sent.subject, sent.tries_before) == earlier.size
 }
 
 // The sketchbook without this pulse's attempt, or any that came after it. Its position in the
