@@ -51,13 +51,11 @@ pub fn Launch.new(edit book: Sketchbook, subject: Subject, aim: Aim) -> Launch {
   sent
 }
 
+// All that matters is how many of the subject's attempts come before the pulse's own.
 proof fn hides_from_its_attempt(sent: Launch, earlier: [Attempt], added: Attempt, now: Sketchbook) {
   require added.subject == sent.subject and now.attempts.starts_with(earlier + [added])
   require earlier.count(attempt => attempt.subject == sent.subject) == sent.tries_before
   claim sent.hidden_from(now).attempts == earlier
-
-  prove now.attempts[..earlier.size] == earlier and now.attempts[earlier.size] == added
-  prove now.position_of(sent.subject, sent.tries_before) == earlier.size
 }
 
 // The sketchbook without this pulse's attempt, or any that came after it. Its position in the
