@@ -24,7 +24,7 @@ body { margin: 0; background: var(--space) }
 /* The notice takes its room from the sky, so the studio's controls stay put when it goes. */
 .outdoors { grid-area: sky; display: grid; grid-template: "notice" auto "sky" minmax(0, 1fr) / minmax(0, 1fr) }
 
-.notices { grid-area: notice }
+.notice-strip { grid-area: notice }
 .notice { margin: 0; padding: 0.6rem 1.5rem; background: #f6cb79; color: var(--ink) }
 
 .masthead {

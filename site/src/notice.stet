@@ -3,7 +3,7 @@ import browser
 import ./game
 
 pub view Notices() {
-  <div id="notices" class="notices">
+  <div id="notice-strip" class="notice-strip">
     if game.lost > 0 {
       <Alert>
         if game.is_new {
@@ -25,7 +25,7 @@ view Alert(children: view()) {
     // Until it has loaded, the browser keeps going back to where the page was scrolled before.
     if document.ready_state != :complete { await Window.wait_for(["load"]) }
     _ = await Window.next_frame()
-    Window.scroll_into_view("notices")
+    Window.scroll_into_view("notice-strip")
 
     // A screen reader may pass over an alert that comes with the page, but not one that comes
     // later.

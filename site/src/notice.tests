@@ -19,6 +19,7 @@ test "the notice is in view and covers no control, even if the page had been scr
 
   notice = tab.bounding_box(role(:alert))
   expect notice.x >= 0.0 and notice.x + notice.width <= F64(width)
+  expect notice.width == tab.bounding_box("The sky").width
   expect notice.y >= 0.0 and notice.y + notice.height <= F64(height)
   expect not tab.overflows_horizontally(role(:alert))
   for control in tab.bounding_boxes(css("button, input, .stage")) {
