@@ -69,7 +69,7 @@ body { margin: 0; background: var(--space) }
 .rounds button { display: grid; justify-items: center; gap: 0.35rem; padding: 0.3rem 0 0.1rem; font-size: 0.7rem }
 
 .dab { width: 1.75rem; height: 1.75rem; border-radius: 55% 45% 52% 48% / 48% 56% 44% 52% }
-[aria-current="step"] .dab { box-shadow: 0 0 0 2px var(--paper), 0 0 0 4px var(--ink) }
+.rounds [aria-current="step"] .dab { box-shadow: 0 0 0 2px var(--paper), 0 0 0 4px var(--ink) }
 
 .controls { display: grid; gap: 0.25rem }
 

@@ -30,3 +30,7 @@ li button .dab { width: min(1.6rem, 72%); height: auto; aspect-ratio: 1; box-sha
   li button { font-size: min(0.75rem, 2.4vw) }
   .study-number { font-size: 0.75rem }
 }
+
+@media (forced-colors: active) {
+  li [aria-current="step"] { border: 1px solid }
+}
