@@ -102,3 +102,12 @@ test "swatches that an earlier version saved are carried on from, until the play
   tab.click("Round 5: Rose")
   expect swatches(tab) == [] and tab.browser_messages() == []
 }
+
+test "starting over erases a round's attempt that this tab hasn't heard of" {
+  tab = open_game()
+  var others = Sketchbook()
+  others.record(:round(:rose), Aim { sun: 26, tilt: -328 })
+  tab.store(:unsent, "sketchbook", json.encode(others), is_heard: false)
+  helpers.start_over(tab)
+  expect saved_attempts(tab) == []
+}
