@@ -38,20 +38,22 @@ same sky and color for everyone. One plays as a round does, and is saved as a ro
   star. A study opens at its last attempt's aim, or else at -50°, 0.0°, which never earns one.
 - "Studies", by the eight colors and on the finished painting, opens a sheet of them all. Once a
   study has a star, "Next color" opens the next that has none, going round from 100 to 1, or else
-  the sheet.
+  the sheet. The arrow keys move about the sheet, as Tab does.
 - While Study 17 is open, the address ends in `#study-17`, and that address opens it. With no study
-  in the address, the page opens at the last attempt. Moving about adds nothing to the history.
+  in the address, the page opens at the last attempt. Moving about adds nothing to the history. A
+  tab that's already open follows its address by the same rules, but stays in a round for an
+  address that has no `#study-`.
 - If anything else follows `#study-`, the page opens at the last attempt too, and says "There's no
   such study." until the next send, or the next move to a round or a study.
 - The painting, its stars and its pulses come from the eight rounds alone. Starting a new one erases
-  only their swatches, and a study's pulse that's in the air in another tab flies on.
+  only their swatches and hints, and a study's pulse that's in the air in another tab flies on.
 
 ## A damaged save
 
 - An attempt whose round or study, aim or light can't be read is left out, and the others keep their
   order, color and score. The page opens at the last of those, and says how many it couldn't read.
-- If none can be read, or the save is cut short or has no list of attempts, the painting starts
-  afresh and the page says so.
+- If none can be read, or the save is cut short or has no list of attempts, the painting and the
+  studies start afresh, and the page says so.
 - The notice is above the sky. It stays, through reloads too, until the next send or start over in
   any tab. That send saves the attempts that could be read. Opening the page saves nothing.
 - An earlier version's save stands in only while there's no newer one, whole or damaged. It's read
@@ -62,14 +64,18 @@ same sky and color for everyone. One plays as a round does, and is saved as a ro
 - Saved light is trusted, so a star that was earned is never taken back. Someone who edits their own
   save can give a miss a score, and damage that leaves a fair attempt isn't noticed.
 - Two tabs that send within a few milliseconds of each other may lose one swatch.
-- Where no one change would help, she still names the worse mistake. That's about one hit in 200,
-  nearly all in Rose.
+- A tab that still runs the version before studies takes their attempts for damage, and drops them
+  if it sends or starts over. So would a rollback to that version.
+- Where no one change would help, she still names the worse mistake. In the rounds that's about one
+  hit in 200, nearly all in Rose.
 - In a save that's no longer JSON, attempts are told apart by how they begin and end, so the count
   of those that are lost can be off. Two kinds of damage there look just like others, and cost more
   than their own attempt. A last attempt that stops in its last band is taken for a save that's cut
   short, and a hit with nothing left but its light takes along a miss that's just before it.
 
 ## The rules that it keeps
+
+What's said here of a round's attempts, swatches, stars and advice holds for a study's too.
 
 **No band of color ever grows stronger along the path.** This is proved for every flight, in any
 world and with any aim: it starts white, and none of its seven bands is stronger at a later step
@@ -104,8 +110,8 @@ saved attempt is judged afresh when it's read back, but its light is taken on tr
 - Leaving out an attempt that's in mid-flight gives just the sketchbook from before it, even if
   another tab has added more.
 - Only sending and starting over can write to the browser's storage, and starting over needs a yes
-  from the player. Sending can't begin a new sketchbook, and no method of one loses or alters an
-  attempt.
+  from the player. Only starting over can erase the rounds, neither can begin a new sketchbook, and
+  no method that changes one loses or alters an attempt.
 
 The proofs stop at the storage, whose changes a claim can't count. So it's only tested that the few
 lines of `save_and_launch` make one change, to the newest sketchbook, and that it's kept. It's also
@@ -125,6 +131,28 @@ Telling the attempts apart and reading each one are only tested, with every cut 
 one-character slips at every place in an attempt. So are which save stands in, and the notice, in
 random mixes of damage, sends, reloads and fresh starts in two tabs.
 
+**Playing a study never changes the painting, and starting a new painting never changes a study.**
+These are proved:
+
+- Adding a study's attempt leaves the painting's colors, its stars and its count of pulses alone.
+- The sketchbook for a new painting has every study's attempts and swatches as they were, and none
+  of a round's.
+- A study's attempt that's in mid-flight is still the first to be left out once another tab has
+  started a new painting.
+
+It's only tested that starting over saves that sketchbook, made from the newest, and that the pulse
+flies on.
+
+**Every study can be matched, and a number means the same sky and color for everyone.** This isn't
+proved, but it's tested on all 100, with each of the 21 tilts, and each is played to 100% in
+Chromium. The skies and colors are fixed as the page is built, and a test fails if any changes.
+Tests of all 100 also cover her requests, how far apart the colors are, the opening aim, the score
+of a miss, and that labels don't overlap in a sky of 320 pixels, going by a generous letter width.
+
+It's proved that an address is read as a study only if it spells that study's own name, and that
+"Next color" finds one without a star whenever there is one. That it's the next in order, and all
+that the page does with its address, are only tested.
+
 It's also proved that a round has its stars exactly when it has a swatch of 85%, 93% or 98%, and
 that it has a color for the painting exactly when it has one of 85% or more, which is then the color
 of a best swatch.
@@ -132,8 +160,8 @@ of a best swatch.
 The painter's advice is proved to lead toward the haze that she mixed her color from. She asks only
 for more of something that the pulse had less of than hers, or for less of something that it had
 more of, and she has advice whenever there's such a thing. Adding up what the pulse had is only
-tested. So is her choice among those changes: on a sweep of real flights in every round, it raises
-the score wherever one of them would.
+tested. So is her choice among those changes: on a sweep of real flights in every round, and a
+coarser one in every study, it raises the score wherever one of them would.
 
 The proofs about sending, storage and starting over rest on Stet's experimental model of a page. No
 proof says what the page draws.
@@ -150,6 +178,9 @@ These are only tested:
   bars show.
 - That the notice is in view on a desktop and a phone, covers no control and takes no focus. It's
   marked as an alert, but nobody has heard it in a screen reader.
+- That the page and the sheet each open within a second, with 50 attempts in every study.
+- That her request, her remark and Send fit a phone, and that the swatch on the card outweighs the
+  focus.
 - That dialogs open at their top on a phone, and that a high-contrast theme leaves the paint alone.
 
 The sound is only tested to turn on without an error. Nobody has listened to it.
@@ -162,19 +193,26 @@ The sound is only tested to turn on without an error. Nobody has listened to it.
   bright. Ozone, and the green that a lake gives, were added for a wider palette.
 - A pulse that's still flying after 1,200 steps counts as a miss.
 - Every round is open from the start.
+- A study's sky has hills and at least two of the other four things, which her light may not meet.
+  The studies run roughly from easy to hard.
 
 ## The code
 
 - `site/src/rules/` has the light, the world, the flight, the judging, the advice, the sketchbook,
-  the reading of a save and the launch of a pulse, with their claims. It has no vars or views.
+  the reading of a save and the launch of a pulse, with their claims. It has no vars or views. A
+  `Subject` is a round or a study, and `studies.stet` has the seed and the aim of each study.
 - `site/src/paint/` draws on the canvas.
-- `site/src/game.stet` holds the state, `space.stet` decides what each press of Space is for, and
-  the other files beside them are the views. `app.stet` has the claims about the whole page.
+- `site/src/game.stet` holds the state and keeps the address in step, `space.stet` decides what each
+  press of Space is for, and the other files beside them are the views. `app.stet` has the claims
+  about the whole page.
 - `saved/` records the layout of what's kept in the browser. `stet accept` updates it.
-- `test/` has scripts for what a page test can't do: killing Chromium, changing its theme, and
-  repeating a key without marking it as a repeat.
+- `proofs/` has the proofs that took a long search. `stet prove` writes it.
+- `test/` has scripts for what a page test can't do: killing Chromium, changing its theme, reading
+  a style, timing it, and repeating a key without marking it as a repeat.
 
-The page uses Stet's look, icons, dialog, tooltips and shortcuts. It leaves out extra/gestures, which
-is for panning and zooming, since a drag here follows one pointer's own position. It leaves out
-toasts too, since the painter's remark belongs beside the swatch and should stay there. The
-notice of a damaged save isn't one either, since a toast can be dismissed and may cover a control.
+The page uses Stet's look, icons, router, dialog, tooltips and shortcuts. It leaves out
+extra/gestures, which is for panning and zooming, since a drag here follows one pointer's own
+position. It leaves out toasts too, since the painter's remark belongs beside the swatch and should
+stay there. The notice of a damaged save isn't one either, since a toast can be dismissed and may
+cover a control. The sheet leaves out widgets/list_keys, which moves along one axis where the sheet
+has two.
