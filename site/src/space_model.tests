@@ -45,7 +45,9 @@ fn Twins.start_afresh(edit self) {
   @is_tabbing = false
   for tab in [@player, @twin] {
     tab.store(:unsent, "sketchbook", json.encode(book))
-    tab.reload()
+
+    // A reload would stay in a study that had been opened.
+    tab.visit("/")
     expect tab.is_visible("Next color") and tab.is_visible("Ask her for a hint")
   }
 }
