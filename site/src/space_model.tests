@@ -89,7 +89,13 @@ fn Twins.make(edit self, move: Move) {
         if key is :left | :fast_up { @is_tabbing = false }
       }
 
-      for tab in [@player, @twin] { tab.press(key.chord) }
+      for tab in [@player, @twin] {
+        tab.press(key.chord)
+
+        // If two test browsers both back out of their pages, the first is put back in and the
+        // second isn't. So each comes back by itself.
+        if key == :back_tab and tab.count(css(":focus")) == 0 { tab.press("tab") }
+      }
     }
     :pause => wait(1s)
   }
