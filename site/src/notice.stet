@@ -3,6 +3,7 @@ import browser
 import ./game
 
 pub view Notices() {
+  if game.lost == 0 and not game.is_link_broken { return }
   <div id="notice-strip" class="notice-strip">
     if game.lost > 0 {
       <Alert>
