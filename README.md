@@ -5,10 +5,17 @@ exactly that color. Air takes its blue and bends its path, dust dims it, lakes r
 turns it pink, while whatever it loses glows along its trail. There are eight colors to find, and
 your best match for each goes into her painting of a sunset. A hundred studies follow.
 
+**An open question for the owner.** The ticket that made the stroke follow the pulse has it stay
+where it stopped, and become the swatch. For a miss, that clashes with the brief, where a miss's
+swatch is black and only light that arrives is judged. The brief is kept, so as a miss ends its
+stroke turns black and its percent drops to 0%. Should the card also show what a miss had reached?
+
 - **Aim.** Drag the sun round its orbit, and drag anywhere else in the sky to tilt the pulse. The
   sliders and the arrow keys do the same, and Shift takes larger steps. A slider that has the focus
   keeps all four arrows for itself, at its own pace.
 - **Send.** Press the button or Space. Press it again to hurry the pulse along.
+- **Watch.** While the pulse flies, the stroke beside her color changes with it, and so does the
+  percent. You can see the light pass through her color and go too deep.
 - **Compare.** What arrives is brushed beside her color. 85% earns a star and a place in the
   painting, 93% earns two and 98% three. Her request stays in view, with her remark. Press an
   earlier swatch to go back to its aim. After three tries at a color she offers a hint.
@@ -26,6 +33,19 @@ are experimental, and it has only been tried in Chromium.
     stet run --watch                  # serves it at http://127.0.0.1:8080
     stet prove --thorough             # proves the claims
     stet test --thorough --scripts    # tests it, with Node 22.15, Python 3.10 and Chromium
+
+## The card in flight
+
+- From the moment of sending, the whole stroke shows the color that the pulse has just then, starting
+  from white, with the caption "On its way…". The percent is what that color would score, and can
+  fall as well as climb. Aiming again changes neither, and the counting moves nothing on the card.
+- The stars, her remark and the new swatch wait until the flight ends. A screen reader hears the
+  verdict then, and none of the counting.
+- When a pulse reaches her, the stroke and the percent stay where they stopped, as its swatch and
+  score, and the caption goes back to "Your light". A miss ends on black and 0%, whatever color it
+  had on the way. Neither is brushed on a second time.
+- Pressing a swatch, coming back to a color or reloading shows what that flight ended on, even if it
+  was left in mid-air. Before a color's first pulse, the box says "Nothing yet".
 
 ## Studies
 
@@ -118,6 +138,9 @@ lines of `save_and_launch` make one change, to the newest sketchbook, and that i
 only tested that each press asks to send just once, and that the page leaves a swatch out until its
 pulse lands, and then shows it. The tests have double clicks, held keys, a reload or a change of
 round in mid-flight, full storage, a killed browser, and a second tab that sends or starts over.
+
+**In flight, the stroke, the percent and the bars all show the same moment, and none is ahead of the
+pulse. Hurrying, or a slow screen, never changes where the stroke and the percent end.**
 
 **Damage to one saved attempt never removes, reorders or changes another, and never brings back a
 swatch that was erased. When the page opens without something that was saved, it says so.** These
