@@ -51,7 +51,7 @@ const at_rest = 1e6
 pub var step = at_rest
 
 pub live is_flying = @launch is not none
-pub live light_in_flight = @launch.map(it => it.flight.path[it.flight.step_at(@step)].light)
+pub live light_in_flight = @launch.map(it => it.flight.light_at(@step))
 
 // The sketchbook as the player may see it, which leaves out a pulse that hasn't landed.
 pub live book = if @launch is some(launch) {

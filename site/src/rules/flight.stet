@@ -35,7 +35,23 @@ spec fn never_strengthens(path: [Pulse]) -> Bool {
 pub fn Flight.end(self) -> Pulse { @path[@path.size - 1] }
 
 // The step that a playback has reached, which stays at the last one once it's over.
-pub fn Flight.step_at(self, progress: F64) -> Size { progress.to_int_clamped(0, @path.size - 1) }
+pub fn Flight.step_at(self, progress: F64) -> Size {
+  // It's never ahead of the playback, nor a whole step behind one that's still going.
+  claim if progress >= 0.0 { F64(result) <= progress }
+  claim if 0.0 <= progress < F64(@path.size) { progress < F64(result + 1) }
+
+  progress.to_int_clamped(0, @path.size - 1)
+}
+
+// The light that the pulse has when a playback has come this far.
+pub fn Flight.light_at(self, progress: F64) -> Light {
+  claim if progress == 0.0 { result == white }
+
+  // However far a last frame overshoots, a hit ends on the light that she receives.
+  claim if progress >= F64(@path.size - 1) and @arrival() is some(light) { result == light }
+
+  @path[@step_at(progress)].light
+}
 
 // The light that the painter receives, or none for a miss.
 pub fn Flight.arrival(self) -> Light? {

@@ -28,6 +28,15 @@ test "a miss brings nothing, whether it ends on the ground or in space" {
   expect escaped.end().light == white
 }
 
+test "a playback has the light of the last step that it has reached, and stays at the end" {
+  flight = fly(bare, overhead)
+  expect flight.light_at(0.0) == white
+  expect flight.light_at(60.9) == flight.path[60].light
+  expect flight.light_at(60.9) != flight.light_at(61.0)
+  expect flight.light_at(61.0) == flight.path[61].light
+  expect flight.light_at(1e6) == arrival(bare, overhead)
+}
+
 // Bouguer's law: in round layers of air, n × r × sin(angle from the vertical) never changes.
 test "a path curves as the law of refraction says, in open air and in a dense layer" {
   density = each(0.0, 0.5)
