@@ -4,7 +4,8 @@ figure { margin: 0 }
 figcaption { text-align: center; font-size: 0.85rem; color: var(--faint-ink) }
 svg, .blank { display: block; width: 100%; height: var(--stroke-height) }
 .bristles { fill: none; stroke: var(--paper); stroke-width: 0.7; opacity: 0.35 }
-.arrived { scale: -1 1; animation: brush 0.5s ease-out }
+.arrived { scale: -1 1 }
+.brushed { animation: brush 0.5s ease-out }
 
 @keyframes brush {
   from { clip-path: inset(0 0 100% 0) }
@@ -66,7 +67,7 @@ svg, .blank { display: block; width: 100%; height: var(--stroke-height) }
 }
 
 @media (prefers-reduced-motion: reduce) {
-  .arrived { animation: none }
+  .brushed { animation: none }
 }
 
 @media (forced-colors: active) {

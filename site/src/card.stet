@@ -1,4 +1,4 @@
-// The painter's card: her color, the light that arrived beside it, and every swatch so far.
+// The painter's card: her color, the player's light beside it, and every swatch so far.
 import colors { Color }
 import ./game
 import ./rules/judge { Swatch, scores_for_stars, stars_for }
@@ -11,24 +11,30 @@ const bristle_lines =
   "M15 52Q13 70 14 86M31 66V87M50 58Q49 74 50 89M70 70V87M90 60Q91 76 90 88M107 68V86"
 
 pub view Comparison() {
-  live swatch = game.inspected?.swatch()
-
   <section class="comparison" aria-label="Comparison">
     <figure>
       <Stroke class="target" color={game.subject.target()}/>
       <figcaption>"Her color"</figcaption>
     </figure>
     <figure>
-      if @swatch is some(swatch) {
-        <Stroke class="arrived" key={game.inspected_index} color={swatch.color}/>
+      if game.card_swatch is some(swatch) {
+        <YourStroke key={game.card_index} color={swatch.color}/>
       } else {
-        <div class="blank">
-          if game.is_flying { "On its way…" } else { "Nothing yet" }
-        </div>
+        <div class="blank">"Nothing yet"</div>
       }
-      <figcaption>"Your light"</figcaption>
+      <figcaption>
+        if game.is_flying { "On its way…" } else { "Your light" }
+      </figcaption>
     </figure>
   </section>
+}
+
+// A pulse's stroke is whole from the moment of sending, and stays so as it lands. Only one that's
+// brought back later is brushed on.
+view YourStroke(color: Color) {
+  var is_brought_back = not game.is_flying
+
+  <Stroke class="arrived" class.brushed={@is_brought_back} color={color}/>
 }
 
 view Stroke(color: Color, ...svg) {

@@ -4,6 +4,7 @@ import storage
 import ./paint/beam { afterglow }
 import ./rules/aim { Aim }
 import ./rules/flight { fly }
+import ./rules/judge { judge }
 import ./rules/launch { Launch }
 import ./rules/link { Link }
 import ./rules/progress
@@ -62,16 +63,24 @@ pub live book = if @launch is some(launch) {
 
 pub live attempts = @book.attempts_at(@subject)
 
-// The attempt that's on her card. There's none while a pulse is in the air.
-pub live inspected_index: Int? = if @is_flying or @attempts.is_empty() {
-  none
-} else if @up_to_chosen.is_empty() {
+// The position of the attempt that's on her card, which a pulse in the air keeps as it lands.
+pub live card_index = if @up_to_chosen.is_empty() {
   @attempts.size - 1
 } else {
   @up_to_chosen.size - 1
 }
 
+// The attempt that she has judged. There's none while a pulse is in the air.
+pub live inspected_index: Int? = if @is_flying or @attempts.is_empty() { none } else { @card_index }
+
 pub live inspected = @attempts.get(try @inspected_index)
+
+// What's beside her color. A pulse in the air is shown as it would be judged if it arrived now.
+pub live card_swatch = if @light_in_flight is some(light) {
+  some(judge(light, @subject.target()))
+} else {
+  @inspected?.swatch()
+}
 
 // The flight whose trail is in the sky.
 pub live trail = if @launch is some(launch) {
