@@ -61,7 +61,8 @@ body { margin: 0; background: var(--space) }
   color: var(--ink);
 }
 
-.picker { display: grid; gap: 0.4rem }
+/* Where this sits below the swatches, a scroll that kept it in place would jolt the card. */
+.picker { display: grid; gap: 0.4rem; overflow-anchor: none }
 .picker .studies { min-height: 2rem; padding-block: 0 }
 .studies { border: 1px solid var(--rule); background: none }
 

@@ -26,10 +26,22 @@ svg, .blank { display: block; width: 100%; height: var(--stroke-height) }
 .request { margin: -0.4rem 0 0; font: italic 1rem/1.25 var(--font-heading) }
 
 /* This keeps its room while it's empty, so that Send stays put. */
-.verdict { display: flex; align-items: center; gap: 1rem; min-height: 4.2rem; margin-block: -0.5rem }
+.verdict { --room: 4.2rem; display: flex; min-height: var(--room); margin-block: -0.5rem }
+.judgment { display: flex; flex: 1; align-items: center; gap: 1rem }
 .verdict p { margin: 0 }
 .remark { font: italic 1.05rem/1.3 var(--font-heading) }
-.score { display: grid; justify-items: center; flex: 0 0 5rem }
+
+/* The percent stays where it was counting, when the stars and even a long remark join it. */
+.score {
+  display: grid;
+  grid-template-rows: auto 1em;
+  place-content: center;
+  justify-items: center;
+  align-self: start;
+  flex: 0 0 5rem;
+  height: var(--room);
+}
+
 .score strong { font: 600 2rem/1.1 var(--font-heading) }
 
 .stars { color: var(--rule); line-height: 1; white-space: nowrap }
@@ -61,7 +73,8 @@ svg, .blank { display: block; width: 100%; height: var(--stroke-height) }
 
 @media (width < 64rem), (height < 38rem) {
   .request { font-size: 0.9rem; line-height: 1.2 }
-  .verdict { gap: 0.5rem; min-height: 3.4rem; margin-block: 0 }
+  .verdict { --room: 3.4rem; margin-block: 0 }
+  .judgment { gap: 0.5rem }
   .remark { font-size: 0.95rem; line-height: 1.2 }
   .score strong { font-size: 1.75rem }
 }

@@ -49,15 +49,21 @@ pub view Request() {
 }
 
 pub view Verdict() {
-  <div class="verdict" role="status">
-    if game.inspected is some(attempt) and game.trail is some(flight) {
-      swatch = attempt.swatch()
-      <p class="score">
-        <strong>"{swatch.score}%"</strong>
-        <Stars count={stars_for(swatch.score)}/>
-      </p>
-      <p class="remark">{words.remark(attempt, flight)}</p>
+  <div class="verdict">
+    // The counting stands outside the status, so that a screen reader hears none of it.
+    if game.is_flying and game.card_swatch is some(swatch) {
+      <p class="score" aria-hidden="true"><strong>"{swatch.score}%"</strong></p>
     }
+    <div class="judgment" role="status">
+      if game.inspected is some(attempt) and game.trail is some(flight) {
+        swatch = attempt.swatch()
+        <p class="score">
+          <strong>"{swatch.score}%"</strong>
+          <Stars count={stars_for(swatch.score)}/>
+        </p>
+        <p class="remark">{words.remark(attempt, flight)}</p>
+      }
+    </div>
   </div>
 }
 

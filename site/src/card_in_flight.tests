@@ -4,17 +4,23 @@ import ./helpers { aim_with_sliders, open_game, swatches }
 
 with test_tabs
 
-data Card { stroke: Text, caption: Text }
+data Card { stroke: Text, percent: Int, caption: Text }
 
 fn card(tab: BrowserTab) -> Card {
+  [percent] = tab.texts(css(".score strong")) else panic("there isn't just one percent")
   Card {
     stroke: (tab.attribute(css(".arrived .paint"), "fill") else panic("there's no stroke"))[1..7],
+    percent: percent.strip_suffix("%")?.to_int() else panic("it isn't a whole percent"),
     caption: tab.texts(css(".comparison figcaption"))[1],
   }
 }
 
-fn flying(stroke: Str) -> Card { Card { stroke, caption: "On its way…" } }
-fn landed(stroke: Str) -> Card { Card { stroke, caption: "Your light" } }
+fn flying(stroke: Str, percent: Int) -> Card { Card { stroke, percent, caption: "On its way…" } }
+fn landed(stroke: Str, percent: Int) -> Card { Card { stroke, percent, caption: "Your light" } }
+
+fn is_untried(tab: BrowserTab) -> Bool {
+  tab.is_visible("Nothing yet") and tab.count(css(".arrived, .score")) == 0
+}
 
 fn launch(tab: BrowserTab, sun: Int, tilt: Int) {
   aim_with_sliders(tab, sun, tilt)
@@ -27,6 +33,7 @@ fn watch(tab: BrowserTab) -> List<Card> {
   var seen = List<Card>()
   while tab.is_visible("Hurry it along") {
     expect tab.count(css(".verdict .stars, .remark")) == 0 and swatches(tab) == earlier
+    expect tab.is_visible("On its way…")
     seen.push(card(tab))
     wait(200ms)
   }
@@ -34,23 +41,31 @@ fn watch(tab: BrowserTab) -> List<Card> {
   seen
 }
 
-test "the stroke starts white, changes on the way, and stays as the attempt's swatch" {
+test "a pale pulse starts white, and its percent climbs to its score" {
   tab = open_game()
-  expect tab.is_visible("Nothing yet")
+  tab.set_frame_rate(20)
+  expect is_untried(tab)
   launch(tab, -25, 300)
-  seen = watch(tab)
-  expect seen[0] == flying("ffffff") and seen.all(it => it.caption == "On its way…")
-  expect Set.of(seen.map(it => it.stroke)).size > 5
-  expect card(tab) == landed("fae2ad") and swatches(tab) == ["72"]
+  for _ in 0..10 {
+    expect card(tab) == flying("ffffff", 29)
+    wait(50ms)
+  }
+
+  expect card(tab) == flying("ffffff", 29)
+  seen = watch(tab) + [card(tab)]
+  expect Set.of(seen.map(it => it.stroke)).size > 5 and Set.of(seen.map(it => it.percent)).size > 5
+  for i in 1..seen.size { expect seen[i].percent >= seen[i - 1].percent }
+  expect card(tab) == landed("fae2ad", 72) and swatches(tab) == ["72"]
+  expect tab.texts(css(".remark")) == ["Too pale. It wants a longer path through the air."]
 }
 
-test "a miss shows its color on the way, and ends on its black swatch" {
+test "a miss shows its color on the way, and ends on its black swatch and 0%" {
   tab = open_game()
   launch(tab, -90, 0)
   seen = watch(tab)
-  expect seen[0] == flying("ffffff") and seen[seen.size - 1].stroke != "ffffff"
-  expect seen.all(it => it.stroke != "000000")
-  expect card(tab) == landed("000000") and swatches(tab) == ["miss"]
+  expect seen[0] == flying("ffffff", 29) and seen[seen.size - 1].stroke != "ffffff"
+  expect seen.all(it => it.stroke != "000000") and seen[seen.size - 1].percent > 29
+  expect card(tab) == landed("000000", 0) and swatches(tab) == ["miss"]
 }
 
 test "a stroke is brushed on when a swatch brings it back, but not as its pulse leaves or lands" {
@@ -64,4 +79,45 @@ test "a stroke is brushed on when a swatch brings it back, but not as its pulse 
 
   tab.click("Attempt 1: 72%")
   expect tab.count(css(".arrived.brushed")) == 1
+}
+
+test "a screen reader's status is empty during the counting, and then has the verdict" {
+  tab = open_game()
+  status = css(".verdict [role=status]")
+  for _ in 0..2 {
+    launch(tab, -25, 300)
+    wait(1s)
+    expect tab.texts(status).join("") == "" and tab.count(status) == 1
+    expect tab.attribute(css(".score"), "aria-hidden") == "true"
+    _ = watch(tab)
+    expect tab.has_text(status, "72%") and tab.has_text(status, "Too pale.")
+    expect tab.count(css(".score[aria-hidden]")) == 0
+  }
+}
+
+// The percent's middle, since it grows to both sides as it gains a digit.
+fn place_of_percent(tab: BrowserTab) -> (F64, F64) {
+  box = tab.bounding_box(css(".score strong"))
+  ((box.x + box.width / 2.0).round(), box.y)
+}
+
+test "the counting moves nothing, and the stroke and the percent stay put at the landing" {
+  set_time_limit(120s)
+  tab = open_game()
+  (width, height) = each((1356, 956), (390, 800), (320, 568), (844, 390))
+  tab.resize(width, height)
+
+  // The first counts from one digit to three, and the second ends with her longest remark.
+  tab.click("Round 4: Willow")
+  (sun, tilt) = each((-35, 236), (179, 0))
+  launch(tab, sun, tilt)
+  others = css(".studio > :not(.verdict), .comparison svg, .comparison figcaption, .send")
+  (boxes, stroke) = (tab.bounding_boxes(others), tab.bounding_box(css(".arrived")))
+  percent = place_of_percent(tab)
+  while tab.is_visible("Hurry it along") {
+    expect tab.bounding_boxes(others) == boxes and place_of_percent(tab) == percent
+    wait(200ms)
+  }
+
+  expect tab.bounding_box(css(".arrived")) == stroke and place_of_percent(tab) == percent
 }

@@ -83,7 +83,12 @@ fn Model.expect_shown(self) {
   expect @tab.is_visible("On its way…") == (@in_the_air is not none)
   expect @tab.count(css(".swatches li")) == count
   if @in_the_air is not none or count == 0 {
-    expect @tab.count(css(".score")) == 0
+    // A pulse in the air has a stroke and a percent, but no verdict.
+    for part in [".arrived", ".score"] {
+      expect @tab.count(css(part)) == if @in_the_air is none { 0 } else { 1 }
+    }
+
+    expect @tab.count(css(".verdict .stars, .remark")) == 0
     return
   }
 
