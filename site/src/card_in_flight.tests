@@ -1,6 +1,7 @@
 // What her card shows while a pulse flies, and as it lands.
+import sim { always }
 import test_tabs { BrowserTab, css, wait }
-import ./helpers { aim_with_sliders, open_game, swatches }
+import ./helpers { aim_with_sliders, attempt, open_game, swatches }
 
 with test_tabs
 
@@ -57,6 +58,112 @@ test "a pale pulse starts white, and its percent climbs to its score" {
   for i in 1..seen.size { expect seen[i].percent >= seen[i - 1].percent }
   expect card(tab) == landed("fae2ad", 72) and swatches(tab) == ["72"]
   expect tab.texts(css(".remark")) == ["Too pale. It wants a longer path through the air."]
+}
+
+test "a pulse that passes through her color earns nothing for it" {
+  tab = open_game()
+  tab.set_frame_rate(20)
+  bare = tab.attribute(css(".easel .sun"), "fill")
+  launch(tab, -110, 370)
+  var percents = List<Int>()
+  while tab.is_visible("Hurry it along") {
+    expect tab.count(css(".earned")) == 0 and not tab.is_visible("Next color")
+    expect tab.attribute(css(".easel .sun"), "fill") == bare
+    percents.push(card(tab).percent)
+    wait(50ms)
+  }
+
+  peak = percents.find_where(it => it == percents.max()) else panic("nothing was counted")
+  expect percents[0] == 29 and percents[peak] >= 93 and percents[percents.size - 1] < 50
+  expect percents[..peak] == percents[..peak].sorted()
+  expect percents[peak..] == percents[peak..].sorted().reversed()
+  expect card(tab) == landed("ed8d20", 41)
+  expect tab.texts(css(".remark")) == ["Too deep. It wants a shorter path through the air."]
+  expect tab.count(css(".earned")) == 0 and not tab.is_visible("Next color")
+  expect tab.attribute(css(".easel .sun"), "fill") == bare
+}
+
+// How much of each band the bars say is left.
+fn bars(tab: BrowserTab) -> List<Int> {
+  List.filled_by(7, i => {
+    label = tab.attribute(css(".band:nth-child({i + 1})"), "aria-label") else ""
+    label.cut('%').0.cut(' ').1?.to_int() else panic("a bar has no amount")
+  })
+}
+
+test "the percent leaps as the pulse skips off a lake" {
+  tab = open_game()
+  tab.click("Round 4: Willow")
+  launch(tab, -35, 236)
+  expect card(tab) == flying("ffffff", 0)
+  var has_skipped = false
+  while tab.is_visible("Hurry it along") {
+    // Air hardly touches red, and a lake takes two thirds of it.
+    has_skipped = bars(tab)[6] < 50
+    expect if has_skipped { card(tab).percent > 70 } else { card(tab).percent < 40 }
+    wait(200ms)
+  }
+
+  expect has_skipped and card(tab) == landed("a1a549", 100)
+  expect tab.count(css(".score .earned")) == 3
+}
+
+test "a study's pulse starts white each time, and ends the same if it's hurried" {
+  tab = open_game(address: "/#study-17")
+  launch(tab, -172, -399)
+  expect watch(tab)[0] == flying("ffffff", 0) and card(tab) == landed("df4e01", 100)
+  tab.double_click("Send a pulse")
+  hurried = watch(tab)
+  expect hurried[0] == flying("ffffff", 0) and hurried.size < 10
+  expect card(tab) == landed("df4e01", 100) and swatches(tab) == ["100", "100"]
+}
+
+test "pressing a swatch in mid-flight shows where each flight ends" {
+  tab = open_game()
+  attempt(tab, -25, 300)
+  launch(tab, -40, 290)
+  expect card(tab) == flying("ffffff", 29)
+  tab.click("Attempt 1: 72%")
+  always(() => card(tab) == landed("fae2ad", 72), () => wait(4s))
+  expect swatches(tab) == ["72", "100"]
+  tab.click("Attempt 2: 100%")
+  expect card(tab) == landed("f6cb79", 100)
+  tab.reload()
+  expect card(tab) == landed("f6cb79", 100)
+}
+
+test "leaving a color in mid-flight takes none of the pulse along, and finds it landed" {
+  tab = open_game()
+  launch(tab, -25, 300)
+  expect card(tab) == flying("ffffff", 29)
+  tab.click("Round 5: Rose")
+  always(() => is_untried(tab), () => wait(1s))
+  tab.click("Round 1: Honey")
+  expect card(tab) == landed("fae2ad", 72)
+}
+
+test "on a phone the card and the button stay in view, and aiming again changes nothing" {
+  tab = open_game()
+  tab.resize(390, 800)
+  launch(tab, -40, 290)
+  undisturbed = watch(tab)
+  tab.store(:unsent, "sketchbook", none)
+  tab.reload()
+  launch(tab, -40, 290)
+  button = tab.bounding_box("Hurry it along")
+  tab.type("Sun", "90")
+  var seen = List<Card>()
+  while tab.is_visible("Hurry it along") {
+    expect tab.bounding_box("Hurry it along") == button and tab.bounding_box("The sky").y == 0.0
+    for box in tab.bounding_boxes(css(".arrived, .score strong, .send")) {
+      expect box.y >= 0.0 and box.y + box.height <= 800.0
+    }
+
+    seen.push(card(tab))
+    wait(200ms)
+  }
+
+  expect seen == undisturbed and card(tab) == landed("f6cb79", 100)
 }
 
 test "a miss shows its color on the way, and ends on its black swatch and 0%" {
