@@ -1,7 +1,10 @@
 // What her card shows while a pulse flies, and as it lands.
 import sim { always }
 import test_tabs { BrowserTab, css, wait }
-import ./helpers { aim_with_sliders, attempt, open_game, swatches }
+import ./helpers { aim_with_sliders, attempt, beam_at, open_game, rgb, swatches }
+import ./rules/flight { Pulse, fly }
+import ./rules/judge { likeness }
+import ./rules/subject { Subject }
 
 with test_tabs
 
@@ -227,4 +230,38 @@ test "the counting moves nothing, and the stroke and the percent stay put at the
   }
 
   expect tab.bounding_box(css(".arrived")) == stroke and place_of_percent(tab) == percent
+}
+
+// The card and the bars that go with a pulse.
+fn moment_of(pulse: Pulse, subject: Subject) -> (Card, List<Int>) {
+  color = pulse.light.color()
+  percents = pulse.light.bands.map(strength => (F64(strength) / 1e5).round().to_int_clamped())
+  (flying("{color}"[1..7], likeness(color, subject.target())), percents)
+}
+
+test "the stroke, the percent, the bars and the trail's head show one moment, at any pace" {
+  set_time_limit(120s)
+  subject = each(Subject.round(:mulberry), Subject.study(17))
+  (frames_a_second, is_hurried) = each((5, false), (2, false), (20, true), (2, true))
+  tab = open_game(address: if subject is :study(_) { "/#{subject}" } else { "/" })
+  if subject is :round(_) { tab.click("Round 8: Mulberry") }
+  tab.set_frame_rate(frames_a_second)
+  aim = subject.solution()
+  path = fly(subject.world(), aim).path
+  launch(tab, aim.sun_from_top(), aim.tilt)
+  if is_hurried { tab.click("Hurry it along") }
+
+  var step = 0
+  while tab.is_visible("Hurry it along") {
+    shown = (card(tab), bars(tab))
+    step += path[step..].find_where(pulse => moment_of(pulse, subject) == shown)
+      else panic("the card and the bars match no step from here on")
+
+    // The trail has come this far, and the pulse at its head is the stroke's color.
+    color = path[step].light.color()
+    expect beam_at(tab, path[step].position) == rgb(color.red(), color.green(), color.blue())
+    wait(1s / frames_a_second)
+  }
+
+  expect step > 0 and card(tab) == landed("{subject.target()}"[1..7], 100)
 }
