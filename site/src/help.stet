@@ -33,6 +33,11 @@ view Instructions(on.close) {
       "Light only ever loses color on the way, and what it loses glows along its trail. "
       "The bars in the corner show what's left of each color, with a mark for how much hers has."
     </p>
+    <p>
+      "While the pulse flies, the stroke beside her color changes with it, and the percent says "
+      "what it would score just then. Watch for it to pass through her color and go too deep. "
+      "Only the light that reaches her counts, so a miss ends black."
+    </p>
     <ul>
       <li>
         <strong>"Air"</strong>" takes the blue first, leaving yellow, orange and at last red."

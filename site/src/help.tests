@@ -9,6 +9,7 @@ test "keys don't play the game while the instructions are open" {
   tab.click("How to play")
   expect tab.has_text(role(:dialog), "A match of 85% earns a star")
   expect tab.has_text(role(:dialog), "Studies are 100 single colors, each with a sky of its own")
+  expect tab.has_text(role(:dialog), "While the pulse flies, the stroke beside her color changes")
   tab.press("right")
   tab.click("Got it")
   expect not tab.is_visible(role(:dialog)) and readings(tab) == ["-25°", "30.0°"]
