@@ -36,9 +36,9 @@ are experimental, and it has only been tried in Chromium.
 
 ## The card in flight
 
-- From the moment of sending, the whole stroke shows the color that the pulse has just then, starting
-  from white, with the caption "On its way…". The percent is what that color would score, and can
-  fall as well as climb. Aiming again changes neither, and the counting moves nothing on the card.
+- From the moment of sending, the whole stroke shows the color that the pulse has just then. It
+  starts white, and its caption is "On its way…". The percent is what that color would score, and
+  can fall as well as climb. Aiming again changes neither, and the counting moves nothing else.
 - The stars, her remark and the new swatch wait until the flight ends. A screen reader hears the
   verdict then, and none of the counting.
 - When a pulse reaches her, the stroke and the percent stay where they stopped, as its swatch and
@@ -140,7 +140,18 @@ pulse lands, and then shows it. The tests have double clicks, held keys, a reloa
 round in mid-flight, full storage, a killed browser, and a second tab that sends or starts over.
 
 **In flight, the stroke, the percent and the bars all show the same moment, and none is ahead of the
-pulse. Hurrying, or a slow screen, never changes where the stroke and the percent end.**
+pulse. Hurrying, or a slow screen, never changes where the stroke and the percent end.** These
+are proved:
+
+- The step that a playback has reached is never ahead of its progress, nor a whole step behind it
+  before the end.
+- A playback's light starts white. For a hit it ends as the light that she receives, however far the
+  last frame overshoots.
+
+It's only tested that the card, the bars and the trail all draw that step. The tests follow flights
+frame by frame, hurried and not, at 2 to 20 frames a second, and on Chromium's own frames. It's also
+only tested that the counting moves nothing, that the stroke isn't brushed on again, and that just
+the verdict reaches what a screen reader announces. Nobody has heard that in one.
 
 **Damage to one saved attempt never removes, reorders or changes another, and never brings back a
 swatch that was erased. When the page opens without something that was saved, it says so.** These
@@ -231,7 +242,7 @@ The sound is only tested to turn on without an error. Nobody has listened to it.
 - `saved/` records the layout of what's kept in the browser. `stet accept` updates it.
 - `proofs/` has the proofs that took a long search. `stet prove` writes it.
 - `test/` has scripts for what a page test can't do: killing Chromium, changing its theme, reading
-  a style, timing it, and repeating a key without marking it as a repeat.
+  a style, timing it, watching its real frames, and repeating a key without marking it as a repeat.
 
 The page uses Stet's look, icons, router, dialog, tooltips and shortcuts. It leaves out
 extra/gestures, which is for panning and zooming, since a drag here follows one pointer's own
