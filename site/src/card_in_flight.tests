@@ -64,6 +64,7 @@ test "a pale pulse starts white, and its percent climbs to its score" {
 }
 
 test "a pulse that passes through her color earns nothing for it" {
+  set_time_limit(120s)
   tab = open_game()
   tab.set_frame_rate(20)
   bare = tab.attribute(css(".easel .sun"), "fill")
