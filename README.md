@@ -95,112 +95,108 @@ same sky and color for everyone. One plays as a round does, and is saved as a ro
 
 ## The rules that it keeps
 
-What's said here of a round's attempts, swatches, stars and advice holds for a study's too.
+Each rule below says which part of it is proved. What's said of a round holds for a study too. Three
+gaps are common to them all, and are covered only by tests:
 
-**No band of color ever grows stronger along the path.** This is proved for every flight, in any
-world and with any aim: it starts white, and none of its seven bands is stronger at a later step
-than at an earlier one. It's also proved that weaker light has no more red, green or blue in it.
-The last step, from those amounts to a screen's levels, is only tested, though on every amount. The
-glow beside the trail is the light that was lost, and it's brightened so that it can be seen.
+- **What's on the screen.** No proof says what the page draws or what she says.
+- **What's really saved.** The proofs are about the *sketchbook*, the list of all attempts. They
+  don't show that sending or starting over puts the right one in the browser's storage, or that it
+  stays there.
+- **The arithmetic.** That's which sky and color each round has, where an aim puts the sun and the
+  pulse, what one step of a flight does, where she and the ground are, turning light into a color,
+  and the distance between two colors.
+
+The proofs about sending and starting over also rest on Stet's experimental model of a page.
+
+**No band of color ever grows stronger along the path.** This is proved for every flight, in any sky
+and with any aim. It starts white, and none of its seven bands is ever stronger than it was before.
+It's also proved that weaker light has no more red, green or blue in it. The glow beside the trail
+is the light that was lost, and it's brightened so that it can be seen.
 
 **The match is judged from the light that actually arrives, by the same measure in every round.**
 These are proved:
 
-- A flight leaves from its aim's sun along its aim's heading, and each step follows from the last.
+- A flight leaves the sun as it was aimed, and each step follows from the last.
 - It's a hit exactly when one of its steps is within 30 units of the painter. Otherwise it ends only
-  in the ground, out in space or after 1,200 steps, and it never goes on from a step underground.
+  in the ground, out in space or after 1,200 steps, and it never goes on through the ground.
 - What arrives is the light at the end of the path, and the swatch is the color of that light.
-- An attempt is recorded with the light that its own aim brings in its own round, and that's the
-  flight which is put in the air.
-- Every swatch's score is one function of its color and her color, and of nothing else. That
-  function is the distance in Oklab.
+- An attempt records the light of the very flight that's put in the air.
+- A score depends on the swatch's color and her color, and on nothing else.
 
-The proofs stop at the arithmetic, which is only tested: where an aim puts the sun and the heading,
-what one step does, where she and the ground are, turning light into a color, and that distance. A
-saved attempt is judged afresh when it's read back, but its light is taken on trust.
+The measure is the distance between the two colors in Oklab. A saved attempt is scored afresh when
+it's read back, but its light is taken on trust.
 
 **Each attempt adds exactly one swatch, which is black for a miss.** These are proved:
 
 - A round has one swatch for each of its attempts, in order, and a miss's is black.
 - Recording an attempt adds one swatch to the end of its round, and changes no other.
-- Asking to send while the sky is empty records an attempt with the round and the aim of that
-  moment, and puts its pulse in the air. A tab records nothing while it has a pulse in the air, and
-  no pulse flies without being recorded.
-- Only the Send button and the handler of the game's keys can ask to send.
-- Leaving out an attempt that's in mid-flight gives just the sketchbook from before it, even if
-  another tab has added more.
+- Only the Send button and the game's keys can send. With no pulse in the air, sending records an
+  attempt, and no pulse flies without being recorded.
+- Hiding an attempt while its pulse flies hides none that came before it, even if another tab has
+  added more.
 - Only sending and starting over can write to the browser's storage, and starting over needs a yes
-  from the player. Only starting over can erase the rounds, neither can begin a new sketchbook, and
-  no method that changes one loses or alters an attempt.
+  from the player.
 
-The proofs stop at the storage, whose changes a claim can't count. So it's only tested that the few
-lines of `save_and_launch` make one change, to the newest sketchbook, and that it's kept. It's also
-only tested that each press asks to send just once, and that the page leaves a swatch out until its
-pulse lands, and then shows it. The tests have double clicks, held keys, a reload or a change of
-round in mid-flight, full storage, a killed browser, and a second tab that sends or starts over.
+It's only tested that one press sends just one pulse, that a press in mid-flight hurries it and
+sends no other, and that sending never erases earlier swatches from the save. The tests have double
+clicks, held keys, a reload or a change of round in mid-flight, full storage, a killed browser, and
+a second tab that sends or starts over.
 
 **In flight, the stroke, the percent and the bars all show the same moment, and none is ahead of the
-pulse. Hurrying, or a slow screen, never changes where the stroke and the percent end.** These
-are proved:
+pulse. Hurrying, or a slow screen, never changes where the stroke and the percent end.** Only the
+two ends are proved. The light that they're drawn from starts white, and for a hit it ends as the
+light that she receives, however far the last frame overshoots. It's also proved that the step
+chosen for a frame is the last one that the pulse has reached.
 
-- The step that a playback has reached is never ahead of its progress, nor a whole step behind it
-  before the end.
-- A playback's light starts white. For a hit it ends as the light that she receives, however far the
-  last frame overshoots.
-
-It's only tested that the card, the bars and the trail all draw that step. The tests follow flights
-frame by frame, hurried and not, at 2 to 20 frames a second, and on Chromium's own frames. It's also
-only tested that the counting moves nothing, that the stroke isn't brushed on again, and that just
-the verdict reaches what a screen reader announces. Nobody has heard that in one.
+It's only tested that the stroke, the percent, the bars and the trail show that step's light on the
+way. The tests follow flights frame by frame, hurried and not, at 2 to 20 frames a second, and on
+Chromium's own frames. They also check that the counting moves nothing, that the stroke isn't
+brushed on again, and that a screen reader is given just the verdict. Nobody has heard that in one.
 
 **Damage to one saved attempt never removes, reorders or changes another, and never brings back a
-swatch that was erased. When the page opens without something that was saved, it says so.** These
-are proved:
+swatch that was erased. When the page opens without something that was saved, it says so.** This is
+mostly tested, and "Limits" gives two exceptions. These parts are proved:
 
-- Once a save's attempts have been told apart, each one that could be read is kept as it is and in
-  its place, and each one that couldn't is counted. Recording an attempt clears that count.
-- Every text is read as some sketchbook, so none can be taken for a missing save.
+- Given a list of attempts, some of them unreadable, the rest are kept as they are and in order, and
+  the unreadable ones are counted. Recording an attempt clears that count.
+- A damaged save is never taken for a missing one.
 
-Telling the attempts apart and reading each one are only tested, with every cut and a range of
-one-character slips at every place in an attempt. So are which save stands in, and the notice, in
-random mixes of damage, sends, reloads and fresh starts in two tabs.
+Getting that list from the saved text is only tested, with every cut and a range of one-character
+slips at every place in an attempt. So are the notice and the choice between an older and a newer
+save, in random mixes of damage, sends, reloads and fresh starts in two tabs.
 
 **Playing a study never changes the painting, and starting a new painting never changes a study.**
 These are proved:
 
 - Adding a study's attempt leaves the painting's colors, its stars and its count of pulses alone.
-- The sketchbook for a new painting has every study's attempts and swatches as they were, and none
-  of a round's.
-- A study's attempt that's in mid-flight is still the first to be left out once another tab has
-  started a new painting.
-
-It's only tested that starting over saves that sketchbook, made from the newest, and that the pulse
-flies on.
+- The sketchbook for a new painting has every study's swatches as they were, and none of a round's.
+- If another tab starts a new painting while a study's pulse flies, hiding that attempt still hides
+  none of the studies' earlier ones. That the pulse flies on is only tested.
 
 **Every study can be matched, and a number means the same sky and color for everyone.** This isn't
-proved, but it's tested on all 100, with each of the 21 tilts, and each is played to 100% in
-Chromium. The skies and colors are fixed as the page is built, and a test fails if any changes.
-Tests of all 100 also cover her requests, how far apart the colors are, the opening aim, the score
-of a miss, and that labels don't overlap in a sky of 320 pixels, going by a generous letter width.
+proved, but it's tested on all 100, at her own aim and at every tilt within 1.0° of it, and each is
+played to 100% in Chromium. The skies and colors are fixed as the page is built, and a test fails if
+any changes. Tests of all 100 also cover her requests, how far apart the colors are, the opening
+aim, the score of a miss, and that labels don't overlap in a sky of 320 pixels, going by a generous
+letter width.
 
-It's proved that an address is read as a study only if it spells that study's own name, and that
-"Next color" finds one without a star whenever there is one. That it's the next in order, and all
-that the page does with its address, are only tested.
+**An address never names the wrong study.** It's proved that one is read as Study 17 only if it ends
+in exactly `#study-17`, and likewise for the others. That it then opens that study is only tested.
 
-It's also proved that a round has its stars exactly when it has a swatch of 85%, 93% or 98%, and
-that it has a color for the painting exactly when it has one of 85% or more, which is then the color
-of a best swatch.
+**"Next color" leads to a color that has no star.** It's proved that it never picks one with a star.
+That it looks through every round or study, and picks the next in order, is only tested.
 
-The painter's advice is proved to lead toward the haze that she mixed her color from. She asks only
-for more of something that the pulse had less of than hers, or for less of something that it had
-more of, and she has advice whenever there's such a thing. Adding up what the pulse had is only
-tested. So is her choice among those changes: on a sweep of real flights in every round, and a
-coarser one in every study, it raises the score wherever one of them would.
+**Stars and the painting come from the best swatch.** It's proved that a round has one, two or three
+stars exactly when its best swatch reaches 85%, 93% or 98%. With a star, that swatch's color is the
+one for the painting, and without one there's none.
 
-The proofs about sending, storage and starting over rest on Stet's experimental model of a page. No
-proof says what the page draws.
+**Her advice leads toward her own color.** It's proved that she asks for more air, dust, ozone or
+water only if the pulse met less of it than her light did, and for less only if it met more. She has
+advice whenever the two differ. Adding up what the pulse met is only tested. So is which change she
+picks: on a sweep of real flights in every round, and a coarser one in every study, it raises the
+score wherever one of them would.
 
-These are only tested:
+These are only tested too:
 
 - The physics, against the laws of refraction and reflection, and against sums worked by hand, and
   that a pulse never jumps or stalls.
