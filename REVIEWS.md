@@ -59,3 +59,60 @@ that scores, or advice about a lake that contradicts the flight. That sweep foun
   320 by 568, and at 363 on one of 568 by 320. It fits at 390 by 800 and at 844 by 390.
 - **A miss turns black and 0% as it ends,** where the ticket has the stroke stay as it stopped. That
   question is still open, at the top of README.md.
+
+## 2027-01-09, of 689f2e0
+
+The code is the same as in the review above, so I looked elsewhere. In Chromium I tried touch at
+fourteen screen sizes, a second finger, drags that leave the sky or meet a dialog, double clicks on
+"Next color", large text, a dark theme, blocked storage, coming Back from another page, the sound's
+levels, a graphics reset, and kills just as a pulse lands and several in a row. I looked at all 100
+skies with their hints, and made 2,100 random presses while checking the card against the save.
+Outside the page I checked the score and her remark on 279,680 hits against the two colors, and read
+about 190,000 saves in which a run of up to 140 characters was dropped or overwritten. Every score
+was right.
+
+### Bugs, worst first
+
+**1. Damage just after a miss removes that miss too, though it's whole.**
+
+- Input: send Honey at -25°, 30.0°, at -100°, 0.0°, at -40°, 29.0° and at -41°, 29.0°. The swatches
+  are 72, miss, 100 and 98. In localStorage, under `stet-account/:unsent/sketchbook`, delete the two
+  characters `,{` that follow `"tilt":0}}`. Reload.
+- Right: 72, miss and 98, with one swatch that couldn't be read. README.md says that damage to one
+  attempt never removes another, and this is neither of the two exceptions under "Limits". The same
+  two characters, lost after a hit, cost just one swatch.
+- Seen: 72 and 98, and "1 saved swatch couldn't be read. The rest are here." Two are gone, and the
+  next send makes that final.
+- Changing only that comma to `x` loses the miss as well, though all four attempts are whole. After
+  a hit, that change loses nothing.
+
+**2. The sky goes blank when the browser's graphics are reset.**
+
+- Input: open the page, and end Chromium's GPU process, as a fault in a graphics driver would. I
+  used the DevTools command `Browser.crashGpuProcess`. Both canvases get `contextlost`, and then
+  `contextrestored`.
+- Right: the sky is drawn again, since the player can't aim without it.
+- Seen: there's no planet, painter, sun or trail, four times out of four, and they were still gone
+  after 15 seconds. Pressing the sky brings back only the aiming dots. The rest returns on a send,
+  or when the sun is moved by the keys. Nothing saved is lost.
+
+**3. On a small phone, the sun can be left under the Sound button, where it can't be picked up.**
+
+- Input: at 360 by 640, with touch, drag the sun to 34°, which is where her hint puts it in Studies
+  28 and 79. Lift the finger. Put it on the middle of the sun, and drag toward the top of the orbit.
+- Right: the sun follows. README.md says "Drag the sun round its orbit".
+- Seen: it stays at 34°, and a tap on it turns the sound on. The slider still moves it. The middle
+  of the sun is covered from 32° to 36° at that size, from 33° to 35° at 375 by 667, and from 27° to
+  39° at 320 by 568. At 390 by 800 it's never covered.
+
+### For the owner to decide
+
+- **Damage across two attempts can move a swatch to another round, with no notice.** Send Honey at
+  -100°, 0.0°, and Rose at 26°, -32.8°. Delete `":{"sun":260,"tilt":0}},{"` from the save, and
+  reload. The miss is gone, Rose has lost its three stars, and Honey has Rose's light as a swatch of
+  19. README.md allows this, as damage that leaves a fair attempt.
+- **She can call a swatch "Not pink enough" or "Not green enough" when her own color is brown.**
+  Study 98 at 9°, -39.0° brings a red, b22b00, beside her 8a410d, and she wants it pinker. Study 85
+  at 33°, -33.0° brings a cream, f9dc9f, beside her 775425, and she wants it greener. The ozone or
+  the lake that she then asks for is right. About one hit in 450 gets a word on pink or green that
+  points the wrong way like this.
