@@ -1,4 +1,5 @@
 """Plays the built site in Chromium, for what a page test can't do to a browser."""
+import contextlib
 import fcntl
 import functools
 import http.server
@@ -7,8 +8,22 @@ import os
 import shutil
 import signal
 import subprocess
+import tempfile
 import threading
 import time
+
+# What a kill took comes back from IndexedDB. This holds that up until `Game.wake_the_disk`.
+SLOW_DISK = """{
+  const awake = new Promise(wake => window.wakeTheDisk = wake), open = IDBFactory.prototype.open
+  IDBFactory.prototype.open = function (...given) {
+    const request = open.apply(this, given)
+    request.addEventListener('success', event => {
+      event.stopImmediatePropagation()
+      awake.then(() => request.dispatchEvent(new Event('success')))
+    }, {once: true})
+    return request
+  }
+}"""
 
 
 class QuietHandler(http.server.SimpleHTTPRequestHandler):
@@ -24,11 +39,32 @@ def serve_site():
     return f"http://127.0.0.1:{server.server_port}/"
 
 
-class Game:
-    """A browser with the game open. It's killed, with no warning, when the `with` ends."""
+@contextlib.contextmanager
+def killed_after(address, play):
+    """Calls `play`, and kills the browser two seconds later. Gives a function that opens it again,
+    each time just as the kill left it."""
+    with tempfile.TemporaryDirectory(ignore_cleanup_errors=True) as folder:
+        with Game(address, f"{folder}/killed") as game:
+            play(game)
+            time.sleep(2)
 
-    def __init__(self, address, profile):
-        self.address, self.profile = address, profile
+        def reopen(at=address, first=""):
+            profile = tempfile.mkdtemp(dir=folder)
+            shutil.copytree(f"{folder}/killed", profile, symlinks=True, dirs_exist_ok=True,
+                            ignore=shutil.ignore_patterns("Singleton*"))
+            return Game(at, profile, first)
+
+        yield reopen
+
+
+class Game:
+    """A browser with the game open. It's killed, with no warning, when the `with` ends.
+
+    `first` is a script to run ahead of the page's own.
+    """
+
+    def __init__(self, address, profile, first=""):
+        self.address, self.profile, self.first = address, profile, first
         self.calls, self.unread, self.session = 0, b"", None
 
     def __enter__(self):
@@ -44,16 +80,33 @@ class Game:
         for end in (its_input, its_output, *ends):
             os.close(end)
 
-        tab = self.call("Target.createTarget", url=self.address, newWindow=True)["targetId"]
-        self.session = self.call("Target.attachToTarget", targetId=tab, flatten=True)["sessionId"]
-
-        # The canvas is sized once the page's script is running.
-        self.wait_for("document.querySelector('canvas')?.height > 150")
+        try:
+            self.open_tab(self.address, self.first)
+        except BaseException:
+            self.__exit__()
+            raise
         return self
 
     def __exit__(self, *_):
         os.killpg(self.process.pid, signal.SIGKILL)
         self.process.wait()
+
+    def open_tab(self, address, first=""):
+        """Later steps are taken in the new tab, until `session` is set to an earlier tab's."""
+        self.session = None
+        tab = self.call("Target.createTarget", url="about:blank", newWindow=True)["targetId"]
+        self.session = self.call("Target.attachToTarget", targetId=tab, flatten=True)["sessionId"]
+        self.call("Page.enable")
+        script = self.call("Page.addScriptToEvaluateOnNewDocument", source=first)
+        self.call("Page.navigate", url=address)
+
+        # The canvas is sized once the page's script is running.
+        self.wait_for("document.querySelector('canvas')?.height > 150")
+        self.call("Page.removeScriptToEvaluateOnNewDocument", **script)
+
+    def reload(self):
+        self.ask("window.isStale = true; location.reload()")
+        self.wait_for("!window.isStale && document.querySelector('canvas')?.height > 150")
 
     def call(self, method, **params):
         self.calls += 1
@@ -84,6 +137,30 @@ class Game:
     def screen(self):
         return self.ask("document.body.innerText")
 
+    def texts(self, selector):
+        return self.ask(f"[...document.querySelectorAll('{selector}')].map(it => it.innerText)")
+
+    def swatches(self):
+        return self.texts(".swatches li")
+
+    def is_flying(self):
+        return self.texts(".send") == ["Hurry it along"]
+
+    def click(self, name):
+        button = f"""[...document.querySelectorAll('button')]
+          .find(it => (it.ariaLabel ?? it.innerText) == {json.dumps(name)})"""
+        self.wait_for(f"{button} != null")
+        self.ask(f"{button}.click()")
+
+    def aim(self, sun, tilt):
+        """The tilt is in tenths of a degree."""
+        for name, value in [("Sun", sun), ("Tilt", tilt)]:
+            self.ask(f"""{{
+              const slider = document.querySelector('[aria-label={name}]')
+              slider.value = {value}
+              slider.dispatchEvent(new Event('input', {{bubbles: true}}))
+            }}""")
+
     def wait_for_swatches(self, count):
         self.wait_for(f"document.querySelectorAll('.swatches li').length == {count}")
 
@@ -92,3 +169,16 @@ class Game:
         count = self.ask("document.querySelectorAll('.swatches li').length")
         self.ask("document.querySelector('.send').click()")
         self.wait_for_swatches(count + 1)
+
+    def attempt(self, sun, tilt):
+        self.aim(sun, tilt)
+        self.send()
+
+    def let_the_disk_catch_up(self):
+        """A browser writes its first save within five seconds, and puts off the later ones."""
+        time.sleep(7)
+
+    def wake_the_disk(self):
+        """Ends SLOW_DISK's wait, and gives the page the second that it may take."""
+        self.ask("wakeTheDisk()")
+        time.sleep(1)
