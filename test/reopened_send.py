@@ -1,8 +1,8 @@
 #!/usr/bin/env -S python3 -B
-"""A pulse that's sent as a killed browser reopens adds one swatch, and costs no other."""
+"""Whatever is done as a killed browser reopens is either kept in full or not begun."""
 import time
 
-from support.chromium import killed_after, serve_site
+from support.chromium import SLOW_DISK, killed_after, serve_site
 
 SEND_WHEN_DRAWN = """
   new MutationObserver(() => {
@@ -33,6 +33,11 @@ def expect_kept(game, swatches):
     assert game.swatches() == swatches, game.swatches()
 
 
+def press_space(game):
+    for kind in ["keyDown", "keyUp"]:
+        game.call("Input.dispatchKeyEvent", type=kind, key=" ", code="Space", text=" ")
+
+
 with killed_after(serve_site(), send_three) as reopen:
     with reopen(first=SEND_WHEN_DRAWN) as game:
         time.sleep(1)
@@ -43,3 +48,20 @@ with killed_after(serve_site(), send_three) as reopen:
             sent_at = " ".join(game.texts(".reading"))
             game.send()
         expect_kept(game, SAVED + [SCORES[sent_at]])
+
+    # However long the save takes to come back, a pulse that has flown counts.
+    for press in [lambda game: game.ask("document.querySelector('.send').click()"), press_space]:
+        with reopen(first=SLOW_DISK) as game:
+            assert game.swatches() != SAVED, "the kill took nothing"
+            game.aim(-35, 300)
+            time.sleep(1.5)
+            press(game)
+            sent = ["86"] if game.is_flying() else []
+            game.wake_the_disk()
+            press(game)
+            expect_kept(game, SAVED + sent + ["86"])
+
+    with reopen(first=SLOW_DISK) as game:
+        game.start_over()
+        game.wake_the_disk()
+        expect_kept(game, [])

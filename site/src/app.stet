@@ -31,7 +31,12 @@ claim never uses Sketchbook.salvaged except [save.read]
 claim never uses save.read except [game.saved, game.saved_earlier]
 
 // Only starting over and sending a pulse can write to the browser's storage, by any route.
-claim never uses Storage except [Storage.get, game.save_and_launch, game.start_over]
+claim never uses Storage except [
+  Storage.get,
+  Storage.get_file,
+  game.save_and_launch,
+  game.start_over,
+]
 
 // No pulse is played back unless it was recorded, and only the Send button or a key records one.
 claim before game.play_back(_) { Sketchbook.record returned _ }

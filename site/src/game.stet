@@ -30,6 +30,10 @@ live saved = storage.slot(
   on.outside_change: forget_if_erased(),
 )
 
+// After a kill, the page first reads an older save. The latest is put back a moment later, over
+// anything that's been saved meanwhile. This is true once that can't happen any more.
+pub var can_save = false
+
 // This is the fragment as it's spelled, since a study has just one address.
 live link = Link.from_fragment(router.url.cut('#').1 else "")
 
@@ -114,6 +118,12 @@ fn latest_aim(book: Sketchbook, subject: Subject) -> Aim {
   book.attempts.last_where(it => it.subject == subject)?.aim else subject.opening_aim()
 }
 
+task finish_opening {
+  // There's no such file. Storage takes its calls in turn, so it answers after any putting back.
+  _ = await Storage.get_file("sketchbook")
+  @can_save = true
+}
+
 task follow_address {
   restart on @link
 
@@ -147,6 +157,8 @@ pub fn open(next: Subject) {
 }
 
 pub fn start_over() {
+  proved require @can_save
+
   forget_chosen()
   @saved.change((edit newest) => newest = newest.only_studies())
   open(first_round)
@@ -185,7 +197,7 @@ pub fn send_or_hurry() {
 }
 
 fn send() {
-  proved require @launch is none
+  proved require @can_save and @launch is none
 
   last_step = save_and_launch()
 
@@ -198,6 +210,8 @@ fn send() {
 
 // Returns the flight's last step.
 fn save_and_launch() -> Size {
+  proved require @can_save
+
   // This needs an empty sky and leaves a pulse in it, so it can't be called twice for one pulse.
   proved require @launch is none
   claim @launch is some(sent) and identical(sent.flight, fly(old @subject.world(), old @aim))

@@ -174,6 +174,10 @@ class Game:
         self.aim(sun, tilt)
         self.send()
 
+    def start_over(self):
+        for button in ["Look at her painting", "Start a new painting", "Start over"]:
+            self.click(button)
+
     def let_the_disk_catch_up(self):
         """A browser writes its first save within five seconds, and puts off the later ones."""
         time.sleep(7)
