@@ -69,7 +69,7 @@ pub view Controls() {
 }
 
 view SendButton() {
-  <button class="primary send" on.click={game.send_or_hurry()}>
+  <button class="primary send" disabled={not game.can_save} on.click={game.send_or_hurry()}>
     if game.is_flying {
       <Icon name={icons.fast_forward}/>"Hurry it along"
     } else {

@@ -74,6 +74,8 @@ action ask_to_start_over() {
     accept: "Start over",
     is_destructive: true,
   ) {
+    // A proof learns nothing from a wait, so this looks again afterward.
+    while not game.can_save { await until game.can_save }
     game.start_over()
     @is_open = false
   }

@@ -191,8 +191,9 @@ pub fn nudge(sun: i16 = 0, tilt: i16 = 0) { @aim = @aim.nudged(sun: sun, tilt: t
 
 // Only one pulse flies at a time, so asking for another hurries the one that's in the air.
 pub fn send_or_hurry() {
-  claim old @launch is not none or save_and_launch called
+  claim not old @can_save or old @launch is not none or save_and_launch called
 
+  if not @can_save { return }
   if edit @launch is some(launch) { launch.is_hurried = true } else { send() }
 }
 

@@ -12,6 +12,10 @@ import tempfile
 import threading
 import time
 
+# The canvas is sized once the page's script is running.
+IS_DRAWN = "document.querySelector('canvas')?.height > 150"
+IS_READY = f"{IS_DRAWN} && document.querySelector('.send:enabled') != null"
+
 # What a kill took comes back from IndexedDB. This holds that up until `Game.wake_the_disk`.
 SLOW_DISK = """{
   const awake = new Promise(wake => window.wakeTheDisk = wake), open = IDBFactory.prototype.open
@@ -60,7 +64,7 @@ def killed_after(address, play):
 class Game:
     """A browser with the game open. It's killed, with no warning, when the `with` ends.
 
-    `first` is a script to run ahead of the page's own.
+    `first` is a script to run ahead of the page's own. With one, the page may still be opening.
     """
 
     def __init__(self, address, profile, first=""):
@@ -100,13 +104,12 @@ class Game:
         script = self.call("Page.addScriptToEvaluateOnNewDocument", source=first)
         self.call("Page.navigate", url=address)
 
-        # The canvas is sized once the page's script is running.
-        self.wait_for("document.querySelector('canvas')?.height > 150")
+        self.wait_for(IS_DRAWN if first else IS_READY)
         self.call("Page.removeScriptToEvaluateOnNewDocument", **script)
 
     def reload(self):
         self.ask("window.isStale = true; location.reload()")
-        self.wait_for("!window.isStale && document.querySelector('canvas')?.height > 150")
+        self.wait_for(f"!window.isStale && {IS_READY}")
 
     def call(self, method, **params):
         self.calls += 1
