@@ -146,6 +146,11 @@ class Game:
     def swatches(self):
         return self.texts(".swatches li")
 
+    def place(self):
+        """The round or the study, the aim, and the end of the address."""
+        title = self.ask("document.querySelector('.round-title').firstChild.textContent")
+        return (title, *self.texts(".reading"), self.ask("location.hash"))
+
     def is_flying(self):
         return self.texts(".send") == ["Hurry it along"]
 
