@@ -70,7 +70,7 @@ with killed_after(address + "#study-17", play) as reopen:
             assert reopened == (game.place(), game.screen()), (ending, reopened[0], game.place())
 
     for number, act in enumerate(REASONS_TO_STAY):
-        with reopen(first=SLOW_DISK) as game:
+        with reopen(address, SLOW_DISK) as game:
             assert game.place() == OLDER, game.place()
             act(game)
             chosen = game.place()
@@ -78,7 +78,7 @@ with killed_after(address + "#study-17", play) as reopen:
             assert game.ask(IS_READY) and game.place() == chosen, (number, chosen, game.place())
 
     # A press that sends nothing is no reason to stay, and nor is a second tab's putting the save back.
-    with reopen(first=SLOW_DISK) as game:
+    with reopen(address, SLOW_DISK) as game:
         game.click("Send a pulse")
         first_tab = game.session
         game.open_tab(address)

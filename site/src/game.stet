@@ -1,4 +1,5 @@
 // The state of play, and everything that the player can do to it.
+import browser
 import router
 import storage
 import ./paint/beam { afterglow }
@@ -38,8 +39,12 @@ pub var can_save = false
 live link = Link.from_fragment(router.url.cut('#').1 else "")
 
 // The page opens at the study in its address, or else where the player left off.
-pub var subject = linked_subject()
+pub var subject = linked_subject(@link)
 pub var aim = latest_aim(@saved.value, @subject)
+
+// The address that the page was opened by, to follow again once the latest save is back. It's none
+// if the page is to stay where it is.
+var opening_link: Link? = @link
 
 // Whether the address named a study that there isn't, since the last send or move.
 pub var is_link_broken = false
@@ -109,8 +114,8 @@ pub live can_ask_for_hint =
 // Where a pulse would go if it were sent now. The player is shown only the start of it.
 pub live prospect = fly(@subject.world(), @aim)
 
-fn linked_subject() -> Subject {
-  if @link is :study(study) { return :study(study) }
+fn linked_subject(address: Link) -> Subject {
+  if address is :study(study) { return :study(study) }
   @saved.value.attempts.last()?.subject else first_round
 }
 
@@ -119,18 +124,38 @@ fn latest_aim(book: Sketchbook, subject: Subject) -> Aim {
 }
 
 task finish_opening {
+  other_tabs = open_channel()
+  other_tabs?.on_message(_ => stay_put())
+
   // There's no such file. Storage takes its calls in turn, so it answers after any putting back.
   _ = await Storage.get_file("sketchbook")
+  other_tabs?.close()
   @can_save = true
+  move_to(linked_subject(@opening_link else return))
+  @aim = latest_aim(@saved.value, @subject)
+}
+
+fn stay_put() { @opening_link = none }
+
+// A tab says here that it has sent a pulse, since the others can't tell that from its putting a
+// save back. A browser that allows no storage may refuse this too, and then its tabs share no save.
+fn open_channel() -> BroadcastChannel? {
+  BroadcastChannel("sends") catch _ { return none }
+}
+
+fn tell_other_tabs() {
+  other_tabs = open_channel() else return
+  other_tabs.post_message(none)
+  other_tabs.close()
 }
 
 task follow_address {
   restart on @link
 
   if @link == link_to(@subject) { return }
-  is_broken = @link == :broken
-  open(linked_subject())
-  @is_link_broken = is_broken
+  if @link != @opening_link { stay_put() }
+  @is_link_broken = @link == :broken
+  move_to(linked_subject(@link))
 }
 
 fn link_to(subject: Subject) -> Link {
@@ -146,13 +171,18 @@ fn show_in_address() {
 }
 
 pub fn open(next: Subject) {
+  stay_put()
+  @is_link_broken = false
+  move_to(next)
+}
+
+fn move_to(next: Subject) {
   if next != @subject {
     forget_chosen()
     @subject = next
     @aim = latest_aim(@saved.value, next)
   }
 
-  @is_link_broken = false
   show_in_address()
 }
 
@@ -179,15 +209,18 @@ fn forget_chosen() {
 // Shows an earlier attempt again, and aims as it was aimed.
 pub fn revisit(index: Int) {
   land()
-  @aim = @attempts[index].aim
+  set_aim(@attempts[index].aim)
   @up_to_chosen = @attempts[..=index]
 }
 
 pub fn ask_for_hint() { @hinted.add(@subject) }
 
-pub fn set_aim(next: Aim) { @aim = next }
+pub fn set_aim(next: Aim) {
+  stay_put()
+  @aim = next
+}
 
-pub fn nudge(sun: i16 = 0, tilt: i16 = 0) { @aim = @aim.nudged(sun: sun, tilt: tilt) }
+pub fn nudge(sun: i16 = 0, tilt: i16 = 0) { set_aim(@aim.nudged(sun: sun, tilt: tilt)) }
 
 // Only one pulse flies at a time, so asking for another hurries the one that's in the air.
 pub fn send_or_hurry() {
@@ -207,6 +240,7 @@ fn send() {
   @is_link_broken = false
   @step = 0.0
   play_back(F64(last_step))
+  tell_other_tabs()
 }
 
 // Returns the flight's last step.
