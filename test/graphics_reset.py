@@ -1,0 +1,51 @@
+#!/usr/bin/env -S python3 -B
+"""All that was drawn comes back by itself after the browser's graphics are reset.
+
+This compares pictures of the window. Reading a canvas's own pixels would move it off the GPU.
+"""
+import tempfile
+import time
+
+from support.chromium import Game, serve_site
+
+
+def reset_graphics(game):
+    """Returns a second after every canvas has its graphics again."""
+    game.ask("""
+      window.restored = 0
+      for (const canvas of document.querySelectorAll('canvas')) {
+        canvas.addEventListener('contextrestored', () => restored++, {once: true})
+      }
+    """)
+    game.call("Browser.crashGpuProcess")
+    game.wait_for("restored == document.querySelectorAll('canvas').length")
+    time.sleep(1)
+
+
+def picture(game):
+    """Waits until nothing moves, as when a glow has faded."""
+    last, deadline = None, time.monotonic() + 30
+    while (now := game.call("Page.captureScreenshot")["data"]) != last:
+        assert time.monotonic() < deadline, "the page never came to rest"
+        last = now
+        time.sleep(1.5)
+    return now
+
+
+address = serve_site()
+with tempfile.TemporaryDirectory(ignore_cleanup_errors=True) as profile:
+    with Game(address, profile) as game:
+        game.attempt(-25, 300)
+        before = picture(game)
+        reset_graphics(game)
+        assert game.call("Page.captureScreenshot")["data"] == before, "the sky has changed"
+        assert game.texts(".score strong") == ["72%"]
+
+        game.aim(-40, 290)
+        game.click("Send a pulse")
+        reset_graphics(game)
+        game.wait_for_swatches(2)
+        assert game.swatches() == ["72", "100"]
+        after = picture(game)
+        game.reload()
+        assert picture(game) == after, "the sky differs from one that's drawn afresh"
