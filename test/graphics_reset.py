@@ -32,20 +32,47 @@ def picture(game):
     return now
 
 
-address = serve_site()
-with tempfile.TemporaryDirectory(ignore_cleanup_errors=True) as profile:
-    with Game(address, profile) as game:
-        game.attempt(-25, 300)
-        before = picture(game)
-        reset_graphics(game)
-        assert game.call("Page.captureScreenshot")["data"] == before, "the sky has changed"
-        assert game.texts(".score strong") == ["72%"]
+def expect_all_back(game):
+    before = picture(game)
+    reset_graphics(game)
+    assert game.call("Page.captureScreenshot")["data"] == before, "the sky has changed"
 
-        game.aim(-40, 290)
-        game.click("Send a pulse")
-        reset_graphics(game)
-        game.wait_for_swatches(2)
-        assert game.swatches() == ["72", "100"]
-        after = picture(game)
-        game.reload()
-        assert picture(game) == after, "the sky differs from one that's drawn afresh"
+
+def a_trail_and_a_flight(game):
+    game.attempt(-25, 300)
+    expect_all_back(game)
+    assert game.texts(".score strong") == ["72%"]
+
+    game.aim(-40, 290)
+    game.click("Send a pulse")
+    reset_graphics(game)
+    game.wait_for_swatches(2)
+    assert game.swatches() == ["72", "100"]
+    after = picture(game)
+    game.reload()
+    assert picture(game) == after, "the sky differs from one that's drawn afresh"
+
+
+def a_first_visit_twice(game):
+    for _ in range(2):
+        expect_all_back(game)
+
+
+def old_trails_a_hint_and_a_new_aim(game):
+    for sun in [-90, 0, 90]:
+        game.attempt(sun, 0)
+    game.click("Ask her for a hint")
+    game.aim(140, 250)
+    expect_all_back(game)
+
+
+# Each has a browser of its own, since Chromium gives up on a GPU that keeps crashing.
+address = serve_site()
+for ending, check in [
+    ("", a_trail_and_a_flight),
+    ("", a_first_visit_twice),
+    ("#study-85", old_trails_a_hint_and_a_new_aim),
+]:
+    with tempfile.TemporaryDirectory(ignore_cleanup_errors=True) as profile:
+        with Game(address + ending, profile) as game:
+            check(game)
