@@ -21,7 +21,13 @@ var camera = Camera { width: 1.0, height: 1.0 }
 var drag: Drag? = none
 var is_over_sun = false
 
-fn watch_size(element: HTMLElement) {
+// How often a canvas has come back empty from a reset of the browser's graphics.
+var wipes = 0
+
+fn watch_canvases(element: HTMLElement) {
+  // This event doesn't bubble.
+  element.on_contextrestored(_ => @wipes += 1, capture: true)
+
   ResizeObserver(_ => {
     box = element.get_bounding_client_rect()
     pixel_ratio = min(window.device_pixel_ratio, 2.0)
@@ -71,7 +77,7 @@ pub view Stage() {
     role="img"
     aria-label="The sky"
     tabindex="-1"
-    on.mount={watch_size(element)}
+    on.mount={watch_canvases(element)}
     on.pointerdown={press(event)}
     on.pointermove={move(event)}
     on.pointerup={release(event)}
@@ -86,7 +92,14 @@ view Scenery() {
   var canvas: HTMLCanvasElement? = none
 
   task repaint {
-    restart on @canvas, @camera, game.subject, game.aim.sun, game.old_trails, game.hint, game.is_new
+    restart on @canvas,
+      @camera,
+      @wipes,
+      game.subject,
+      game.aim.sun,
+      game.old_trails,
+      game.hint,
+      game.is_new
 
     pen = fresh_pen(@canvas else return, @camera) else return
     draw_scenery(pen, @camera, game.subject, F64(game.aim.sun))
@@ -105,7 +118,7 @@ view Light() {
   var canvas: HTMLCanvasElement? = none
 
   task repaint {
-    restart on @canvas, @camera, game.subject, game.aim, game.step, game.inspected
+    restart on @canvas, @camera, @wipes, game.subject, game.aim, game.step, game.inspected
 
     pen = fresh_pen(@canvas else return, @camera) else return
     if game.trail is some(flight) { beam.draw_flight(pen, flight, game.step) }

@@ -79,7 +79,8 @@ class Game:
         ends = [fcntl.fcntl(end, fcntl.F_DUPFD, 10) for end in (its_input, its_output)]
         self.process = subprocess.Popen(
             ["bash", "-c", f'exec "$@" 3<&{ends[0]} 4>&{ends[1]}', "bash", program, "--headless",
-             "--no-sandbox", "--remote-debugging-pipe", f"--user-data-dir={self.profile}"],
+             "--no-sandbox", "--remote-debugging-pipe", f"--user-data-dir={self.profile}",
+             "--disable-partial-raster"],  # Otherwise a rounded corner's pixels depend on its past.
             pass_fds=ends, stderr=subprocess.DEVNULL, start_new_session=True)
         for end in (its_input, its_output, *ends):
             os.close(end)
