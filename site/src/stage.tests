@@ -1,4 +1,4 @@
-import test_tabs
+import test_tabs { BrowserTab, open_blank_tab, role, wait }
 import ./helpers {
   aim_with_sliders, attempt, beam_at, open_game, point_at, readings, rgb, scenery_at,
 }
@@ -80,4 +80,37 @@ test "the ring round the painter is as wide as her reach" {
   painter = polar(15.0, 194.0)
   expect scenery_at(tab, painter + Vector { x: 30.0, y: 1.5 }).r > 190
   expect scenery_at(tab, painter + Vector { x: 35.0, y: 1.5 }).r < 150
+}
+
+fn open_on_phone(width: Int, height: Int) -> BrowserTab {
+  tab = open_blank_tab()
+  tab.add_touch_screen()
+  tab.resize(width, height)
+  tab.visit("/#study-28")
+  wait(400ms)
+  aim_with_sliders(tab, 34, 0)
+  tab
+}
+
+test "on a small phone, the sun can be dragged from where her hint puts it" {
+  (width, height) = each((360, 640), (375, 667), (320, 568))
+  tab = open_on_phone(width, height)
+  sky = tab.bounding_box("The sky")
+  center = Vector { x: sky.width, y: sky.height } / 2.0
+  radius = min(sky.width, sky.height) * 440.0 / 956.0
+  (sun, top) = (center + polar(34.0, radius), center + polar(0.0, radius))
+  tab.finger_down("The sky", sun.x, sun.y)
+  tab.finger_move("The sky", top.x, top.y)
+  tab.finger_up()
+  expect readings(tab) == ["0°", "0.0°"] and tab.attribute("Sound", "aria-pressed") == "false"
+}
+
+test "on a small phone, Sound and How to play can be tapped with the sun nearby" {
+  tab = open_on_phone(320, 568)
+  tab.tap("Sound")
+  expect tab.attribute("Sound", "aria-pressed") == "true"
+  tab.tap("How to play")
+  expect tab.is_visible(role(:dialog))
+  tab.tap("Got it")
+  expect readings(tab) == ["34°", "0.0°"]
 }
