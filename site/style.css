@@ -48,7 +48,9 @@ body { margin: 0; background: var(--space) }
 }
 
 .stage.over-sun { cursor: grab }
-.stage canvas { position: absolute; inset: 0; width: 100%; height: 100% }
+
+/* The sun passes in front of the title, the bars and the words. Only the buttons are above it. */
+.stage canvas { position: absolute; inset: 0; z-index: 2; width: 100%; height: 100% }
 
 .studio {
   grid-area: studio;
@@ -112,11 +114,12 @@ dialog footer { display: flex; flex-wrap: wrap; justify-content: flex-end; gap: 
 .study-sheet { width: min(40rem, 100vw - 1rem); max-width: none; padding: 1rem min(1.5rem, 3vw) }
 .tally { margin: 0; color: var(--faint-ink) }
 
-.tools, .gestures { grid-area: sky; z-index: 1 }
-.tools { place-self: start end; display: flex; margin: 1rem; color: #d9dbf0 }
+.tools { grid-area: sky; place-self: start end; z-index: 3; display: flex; margin: 1rem; color: #d9dbf0 }
 
 .gestures {
+  grid-area: sky;
   place-self: end;
+  z-index: 1;
   margin: 1.1rem 1.5rem;
   font-size: 0.8rem;
   text-align: end;
@@ -136,10 +139,14 @@ dialog footer { display: flex; flex-wrap: wrap; justify-content: flex-end; gap: 
   .masthead { padding: 0.6rem 0.8rem }
   .masthead h1 { font-size: 0.9rem }
   .masthead em { font-size: 1.1rem }
-  .tools { margin: 0.3rem }
   .gestures { display: none }
   .studio { gap: 0.5rem; padding: 0.7rem 1rem }
   .round-title { font-size: 1.25rem }
+
+  /* A corner has room for just one round button outside the orbit. */
+  .tools { display: contents }
+  .tools button { grid-area: sky; place-self: start end; z-index: 3; border-radius: 50%; outline-offset: -2px }
+  .tools button:last-child { align-self: end }
 }
 
 /* On a phone that's held sideways, the colors make way for Send. */
@@ -160,7 +167,7 @@ dialog footer { display: flex; flex-wrap: wrap; justify-content: flex-end; gap: 
 @media (forced-colors: active) {
   .stage, .bands, .dab, .chip-of-paint { forced-color-adjust: none }
   .stage { background: var(--space) }
-  .tools { background: Canvas }
+  .tools button { background: Canvas }
   .chip-of-paint { outline: 1px solid CanvasText }
   .stars > :not(.earned) { opacity: 0.25 }
 }
