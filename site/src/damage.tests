@@ -1,6 +1,6 @@
 // What the page does with a save that it can't read in full.
 import test_tabs { BrowserTab, TabStorageArea, becomes_true, css, role }
-import ./helpers { attempt, open_game, readings, start_over, swatches }
+import ./helpers { attempt, open_game, readings, send, start_over, swatches }
 
 with test_tabs
 
@@ -163,4 +163,22 @@ test "a hit whose light has lost its name isn't passed off as a miss" {
   attempt(tab, -40, 290)
   reload_with(tab, saved_text(tab).replace("arrival", "arival"))
   expect_afresh(tab)
+}
+
+test "a light that has lost a digit keeps its percent, its stars and a remark" {
+  tab = open_game(address: "/#study-17")
+  attempt(tab, -172, -399)
+  reload_with(tab, saved_text(tab).replace("9194178]", "194178]"))
+  expect_dimmed(tab)
+
+  send(tab)
+  expect swatches(tab) == ["43", "100"] and tab.texts(css(".remark")) == ["That's it exactly!"]
+  tab.click("Attempt 1: 43%")
+  expect_dimmed(tab)
+}
+
+fn expect_dimmed(tab: BrowserTab) {
+  expect tab.attribute(css(".arrived .paint"), "fill") == "#954e01ff"
+  expect tab.texts(css(".score strong")) == ["43%"] and tab.count(css(".score .earned")) == 0
+  expect tab.texts(css(".remark")) == ["That aim was right. Send it again."] and notices(tab) == []
 }
