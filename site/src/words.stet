@@ -43,6 +43,10 @@ table passage(feature: Feature) -> Str {
 }
 
 pub fn remark(attempt: Attempt, flight: Flight) -> Text {
+  // Saved light needn't be what its aim would bring, and she has something to say of any.
+  claim never panics
+  claim result.size > 0
+
   if attempt.arrival is none { return on_miss(flight.ending) }
   stars = stars_for(attempt.swatch().score)
   if stars == 3 { return "That's it exactly!" }

@@ -1,5 +1,8 @@
+import json
 import test_tabs { BrowserTab, css }
 import ./helpers { attempt, open_game }
+import ./rules/aim { Aim }
+import ./rules/light { Light }
 import ./rules/studies { Feature, all_studies, setting }
 
 with test_tabs
@@ -49,6 +52,32 @@ test "she names something that would help, and not what's already about right" {
   tab.click("Round 5: Rose")
   attempt(tab, -131, 365)
   expect said(tab) == "Not pink enough. It wants more ozone."
+}
+
+// Few aims are her own, so each light is tried at that one too.
+test "whatever a save holds, a swatch has its percent, its stars and a remark" (
+  subject: Subject,
+  aim: Aim,
+  light: Light,
+) {
+  set_time_limit(120s)
+  var attempts = List<Attempt>()
+  for sent_at in [aim, subject.solution()] {
+    for arrival in [none, some(light), some(subject.mixed())] {
+      attempts.push(Attempt { subject, aim: sent_at, arrival })
+    }
+  }
+
+  tab = open_game()
+  tab.store(:unsent, "sketchbook", `{"attempts":` + json.encode(attempts) + "}")
+  tab.reload()
+  for i, saved in attempts {
+    tab.click(css(".swatches li:nth-child({i + 1}) button"))
+    score = saved.swatch().score
+    expect tab.texts(css(".score strong")) == ["{score}%"] and said(tab) != ""
+    expect tab.count(css(".score .stars > *")) == 3
+    expect tab.count(css(".score .earned")) == [85, 93, 98].count(needed => score >= needed)
+  }
 }
 
 test "her request in a study names just what her light meets" {
