@@ -52,7 +52,7 @@ pub fn remark(attempt: Attempt, flight: Flight) -> Text {
   if stars == 3 { return "That's it exactly!" }
 
   advice =
-    advise(flight.end().crossed, attempt.subject) else panic("her own haze earns three stars")
+    advise(flight.end().crossed, attempt.subject) else return "That aim was right. Send it again."
   opening = ["{complaint(advice)}.", "I can use that.", "Very close!"][stars]
   "{opening} {remedy(advice)}"
 }

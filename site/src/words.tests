@@ -1,8 +1,10 @@
 import json
+import random
 import test_tabs { BrowserTab, css }
 import ./helpers { attempt, open_game }
-import ./rules/aim { Aim }
-import ./rules/light { Light }
+import ./rules/aim { Aim, SunBearing, Tilt }
+import ./rules/flight { fly }
+import ./rules/light { Haze, Light, Strength, full, white }
 import ./rules/studies { Feature, all_studies, setting }
 
 with test_tabs
@@ -55,12 +57,7 @@ test "she names something that would help, and not what's already about right" {
 }
 
 // Few aims are her own, so each light is tried at that one too.
-test "whatever a save holds, a swatch has its percent, its stars and a remark" (
-  subject: Subject,
-  aim: Aim,
-  light: Light,
-) {
-  set_time_limit(120s)
+fn pairings(subject: Subject, aim: Aim, light: Light) -> List<Attempt> {
   var attempts = List<Attempt>()
   for sent_at in [aim, subject.solution()] {
     for arrival in [none, some(light), some(subject.mixed())] {
@@ -68,15 +65,54 @@ test "whatever a save holds, a swatch has its percent, its stars and a remark" (
     }
   }
 
+  attempts
+}
+
+test "she has a remark for any light at any aim" (subject: Subject, aim: Aim, light: Light) {
+  for saved in pairings(subject, aim, light) {
+    expect remark(saved, fly(subject.world(), saved.aim)).size > 0
+  }
+}
+
+test "at her own aim, light that earns under three stars is only asked for again" {
+  subject = Subject.study(each(all_studies))
+  flight = fly(subject.world(), subject.solution())
+  var stars_seen = Set<Int>()
+  for hundredths in 0..100 {
+    light = subject.mixed().through(Haze { dust: F64(hundredths) / 100.0 })
+    saved = Attempt { subject, aim: subject.solution(), arrival: light }
+    stars = stars_for(saved.swatch().score)
+    stars_seen.add(stars)
+    expect remark(saved, flight)
+      == if stars == 3 { "That's it exactly!" } else { "That aim was right. Send it again." }
+  }
+
+  expect stars_seen.size == 4
+}
+
+test "whatever a save holds, a swatch has its percent, its stars and a remark" {
+  set_time_limit(120s)
+  var rng = random.new(1), light = white
   tab = open_game()
-  tab.store(:unsent, "sketchbook", `{"attempts":` + json.encode(attempts) + "}")
-  tab.reload()
-  for i, saved in attempts {
-    tab.click(css(".swatches li:nth-child({i + 1}) button"))
-    score = saved.swatch().score
-    expect tab.texts(css(".score strong")) == ["{score}%"] and said(tab) != ""
-    expect tab.count(css(".score .stars > *")) == 3
-    expect tab.count(css(".score .earned")) == [85, 93, 98].count(needed => score >= needed)
+  for trial in 0..10 {
+    for edit band in light.bands { band = Strength(rng.below(full + 1)) }
+    aim = Aim { sun: SunBearing(rng.below(360)), tilt: Tilt(rng.below(1201) - 600) }
+    subject: Subject = if trial % 2 == 0 {
+      :round(Round.all[rng.below(Round.all.size)])
+    } else {
+      :study(all_studies[rng.below(all_studies.size)])
+    }
+
+    attempts = pairings(subject, aim, light)
+    tab.store(:unsent, "sketchbook", `{"attempts":` + json.encode(attempts) + "}")
+    tab.visit("/?trial={trial}")
+    for i, saved in attempts {
+      tab.click(css(".swatches li:nth-child({i + 1}) button"))
+      score = saved.swatch().score
+      expect tab.texts(css(".score strong")) == ["{score}%"] and said(tab) != ""
+      expect tab.count(css(".score .stars > *")) == 3
+      expect tab.count(css(".score .earned")) == [85, 93, 98].count(needed => score >= needed)
+    }
   }
 }
 
