@@ -5,11 +5,6 @@ exactly that color. Air takes its blue and bends its path, dust dims it, lakes r
 turns it pink, while whatever it loses glows along its trail. There are eight colors to find, and
 your best match for each goes into her painting of a sunset. A hundred studies follow.
 
-**An open question for the owner.** The ticket that made the stroke follow the pulse has it stay
-where it stopped, and become the swatch. For a miss, that clashes with the brief, where a miss's
-swatch is black and only light that arrives is judged. The brief is kept, so as a miss ends its
-stroke turns black and its percent drops to 0%. Should the card also show what a miss had reached?
-
 - **Aim.** Drag the sun round its orbit, and drag anywhere else in the sky to tilt the pulse. The
   sliders and the arrow keys do the same, and Shift takes larger steps. A slider that has the focus
   keeps all four arrows for itself, at its own pace.
@@ -42,10 +37,24 @@ are experimental, and it has only been tried in Chromium.
 - The stars, her remark and the new swatch wait until the flight ends. A screen reader hears the
   verdict then, and none of the counting.
 - When a pulse reaches her, the stroke and the percent stay where they stopped, as its swatch and
-  score, and the caption goes back to "Your light". A miss ends on black and 0%, whatever color it
-  had on the way. Neither is brushed on a second time.
+  score, and the caption goes back to "Your light". A miss ends on black and 0%, and its trail alone
+  shows what it had reached. Neither is brushed on a second time.
 - Pressing a swatch, coming back to a color or reloading shows what that flight ended on, even if it
   was left in mid-air. Before a color's first pulse, the box says "Nothing yet".
+
+## The sky
+
+- The sun passes in front of the title and the bars, and no button is ever over it, on any screen
+  from 320 by 568 up, upright or sideways. In a small sky, that puts "How to play" in the corner
+  below Sound.
+- If the browser's graphics are reset, all that was drawn comes back by itself.
+
+## Opening after a kill
+
+- A killed browser first gives the page an older save, and the latest a moment later. So as any page
+  opens, Send and Space do nothing until that moment has passed, and starting over waits for it.
+- The page then goes where a plain reload would have put it. It stays where it is if the player has
+  aimed or chosen a color by then, or if another tab has sent.
 
 ## Studies
 
@@ -76,6 +85,8 @@ same sky and color for everyone. One plays as a round does, and is saved as a ro
   studies start afresh, and the page says so.
 - The notice is above the sky. It stays, through reloads too, until the next send or start over in
   any tab. That send saves the attempts that could be read. Opening the page saves nothing.
+- Where a hit has under three stars but she has no change to ask for, as when its saved light has
+  lost a digit, her whole remark is "That aim was right. Send it again."
 - An earlier version's save stands in only while there's no newer one, whole or damaged. It's read
   by the same rules.
 
@@ -88,10 +99,14 @@ same sky and color for everyone. One plays as a round does, and is saved as a ro
   if it sends or starts over. So would a rollback to that version.
 - Where no one change would help, she still names the worse mistake. In the rounds that's about one
   hit in 200, nearly all in Rose.
-- In a save that's no longer JSON, attempts are told apart by how they begin and end, so the count
-  of those that are lost can be off. Two kinds of damage there look just like others, and cost more
-  than their own attempt. A last attempt that stops in its last band is taken for a save that's cut
-  short, and a hit with nothing left but its light takes along a miss that's just before it.
+- In some studies, no one change lifts many of the hits above 0%.
+- "Pink" and "green" name what ozone and lakes do, and can look wrong beside a brown.
+- Damage that stops a save from being JSON may also cost an attempt beside it, and the count may be
+  off. Damage across two attempts may join them into one, unnoticed.
+- A tab keeps its hint when another tab starts a new painting.
+- On the smallest phones, Send needs scrolling.
+- If the browser's disk doesn't answer for about 20 seconds as the page opens, Stet gives up on
+  putting back what a kill took, and play goes on from the older save.
 
 ## The rules that it keeps
 
@@ -130,8 +145,8 @@ it's read back, but its light is taken on trust.
 
 - A round has one swatch for each of its attempts, in order, and a miss's is black.
 - Recording an attempt adds one swatch to the end of its round, and changes no other.
-- Only the Send button and the game's keys can send. With no pulse in the air, sending records an
-  attempt, and no pulse flies without being recorded.
+- Only the Send button and the game's keys can send. Once the page has opened, and with no pulse in
+  the air, sending records an attempt. No pulse flies without being recorded.
 - Hiding an attempt while its pulse flies hides none that came before it, even if another tab has
   added more.
 - Only sending and starting over can write to the browser's storage, and starting over needs a yes
@@ -141,6 +156,12 @@ It's only tested that one press sends just one pulse, that a press in mid-flight
 sends no other, and that sending never erases earlier swatches from the save. The tests have double
 clicks, held keys, a reload or a change of round in mid-flight, full storage, a killed browser, and
 a second tab that sends or starts over.
+
+**A pulse that's sent as the page opens adds exactly one swatch, and costs no other, like any later
+one.** It's proved that nothing is sent or erased until the page has marked its save as back. That it
+does so, and at the right moment, is only tested, by killing Chromium and holding its disk back. The
+page waits on a read that Stet answers only after putting a save back, an order that was seen and
+that its guides don't promise. Where the page then goes is only tested too, against a plain reload.
 
 **In flight, the stroke, the percent and the bars all show the same moment, and none is ahead of the
 pulse. Hurrying, or a slow screen, never changes where the stroke and the percent end.** Only the
@@ -155,7 +176,7 @@ brushed on again, and that a screen reader is given just the verdict. Nobody has
 
 **Damage to one saved attempt never removes, reorders or changes another, and never brings back a
 swatch that was erased. When the page opens without something that was saved, it says so.** This is
-mostly tested, and "Limits" gives two exceptions. These parts are proved:
+mostly tested, and "Limits" says where it falls short. These parts are proved:
 
 - Given a list of attempts, some of them unreadable, the rest are kept as they are and in order, and
   the unreadable ones are counted. Recording an attempt clears that count.
@@ -164,6 +185,14 @@ mostly tested, and "Limits" gives two exceptions. These parts are proved:
 Getting that list from the saved text is only tested, with every cut and a range of one-character
 slips at every place in an attempt. So are the notice and the choice between an older and a newer
 save, in random mixes of damage, sends, reloads and fresh starts in two tabs.
+
+**Whatever a save holds, every swatch that's shown has its percent, its stars and a remark.** It's
+proved that making her remark never panics or comes out empty, for any attempt and any flight. That
+the card shows all three is only tested, on saves of random aims and light.
+
+**The sun can be seen and picked up wherever it's left.** This is only tested. At every degree of
+the orbit, on over 250 sizes of screen, with notices and without, nothing is over the sun's middle or
+its rim. Real touches drag it from every degree on four small phones.
 
 **Playing a study never changes the painting, and starting a new painting never changes a study.**
 These are proved:
@@ -204,6 +233,7 @@ These are only tested too:
 - Whether Space sends or presses, after a click or a tap on each button of the main screen, and in
   random mixes of clicks and keys, with Shift down for any part of the press. Sending with it never
   changes the aim or the round, and never leaves a clicked button looking pushed down.
+- That the window is the same to the pixel after Chromium's graphics are reset.
 - The painter's words, the gestures and keys, and what the canvas, the card, the painting and the
   bars show.
 - That the notice is in view on a desktop and a phone, covers no control and takes no focus. It's
@@ -237,8 +267,9 @@ The sound is only tested to turn on without an error. Nobody has listened to it.
   about the whole page.
 - `saved/` records the layout of what's kept in the browser. `stet accept` updates it.
 - `proofs/` has the proofs that took a long search. `stet prove` writes it.
-- `test/` has scripts for what a page test can't do: killing Chromium, changing its theme, reading
-  a style, timing it, watching its real frames, and repeating a key without marking it as a repeat.
+- `test/` has scripts for what a page test can't do: killing Chromium or its graphics, blocking its
+  storage, changing its theme, reading a style, timing it, watching its real frames, and repeating a
+  key without marking it as a repeat. `slow/` has one that's too long for every run.
 
 The page uses Stet's look, icons, router, dialog, tooltips and shortcuts. It leaves out
 extra/gestures, which is for panning and zooming, since a drag here follows one pointer's own
