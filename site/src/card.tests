@@ -1,24 +1,21 @@
 import test_tabs { BrowserTab, css, wait }
 import ./helpers {
-  aim_with_sliders, attempt, beam_at, has_background, open_game, readings, rgb, start_over,
-  swatches,
+  aim_with_sliders, attempt, beam_at, has_background, launch, open_game, paint, painted,
+  percent_shown, readings, reload_with, rgb, start_over, swatches,
 }
 import ./rules/vector { Vector }
 
 with test_tabs
 
-fn paint(tab: BrowserTab, stroke: Str) -> Text? { tab.attribute(css(".{stroke} .paint"), "fill") }
-
 test "the light that arrives is brushed beside her color, once it has landed" {
   tab = open_game()
   expect paint(tab, "target") == "#f6cb79ff" and tab.is_visible("Nothing yet")
-  aim_with_sliders(tab, -40, 290)
-  tab.click("Send a pulse")
+  launch(tab, -40, 290)
   wait(1s)
   expect tab.is_visible("On its way…") and swatches(tab) == []
   wait(3s)
   expect paint(tab, "arrived") == "#f6cb79ff"
-  expect tab.texts(css(".score strong")) == ["100%"] and swatches(tab) == ["100"]
+  expect percent_shown(tab) == "100%" and swatches(tab) == ["100"]
   expect tab.attribute(css(".score .stars"), "aria-label") == "3 stars"
 }
 
@@ -28,15 +25,14 @@ test "a pulse in the air hides no earlier swatch or star, and gives away none of
   attempt(tab, 26, -328)
   tab.click("Round 1: Honey")
   attempt(tab, -38, 322)
-  aim_with_sliders(tab, -40, 290)
-  tab.click("Send a pulse")
+  launch(tab, -40, 290)
   wait(1s)
   expect tab.is_visible("On its way…") and swatches(tab) == ["85"]
   expect tab.count(css(".rounds .earned")) == 4
-  expect tab.attribute(css(".easel .sun"), "fill") != paint(tab, "target")
+  expect painted(tab, "sun") != paint(tab, "target")
   wait(3s)
   expect swatches(tab) == ["85", "100"] and tab.count(css(".rounds .earned")) == 6
-  expect tab.attribute(css(".easel .sun"), "fill") == paint(tab, "target")
+  expect painted(tab, "sun") == paint(tab, "target")
 }
 
 test "a miss is a black swatch, and doesn't take away the stars already won" {
@@ -60,8 +56,7 @@ test "pressing the button again and again during a flight adds only one swatch" 
 
 test "aiming elsewhere during a flight doesn't change what arrives" {
   tab = open_game()
-  aim_with_sliders(tab, -40, 290)
-  tab.click("Send a pulse")
+  launch(tab, -40, 290)
   aim_with_sliders(tab, -90, 0)
   wait(4s)
   expect swatches(tab) == ["100"]
@@ -69,8 +64,7 @@ test "aiming elsewhere during a flight doesn't change what arrives" {
 
 test "a flight that's interrupted still adds its one swatch, to its own round" {
   tab = open_game()
-  aim_with_sliders(tab, -40, 290)
-  tab.click("Send a pulse")
+  launch(tab, -40, 290)
   wait(400ms)
   if each(true, false) {
     tab.reload()
@@ -113,13 +107,12 @@ test "once another tab has started over, the card shows the new painting's swatc
   for _ in 0..2 { attempt(one, -90, 0) }
   start_over(other)
   attempt(other, -40, 290)
-  expect swatches(one) == ["100"] and one.texts(css(".score strong")) == ["100%"]
+  expect swatches(one) == ["100"] and percent_shown(one) == "100%"
 }
 
 test "a pulse that another tab has erased doesn't fly on, to land as some other swatch" {
   (one, other) = (open_game(), open_game())
-  aim_with_sliders(one, -40, 290)
-  one.click("Send a pulse")
+  launch(one, -40, 290)
   one.hide()
   start_over(other)
   attempt(other, -90, 0)
@@ -137,8 +130,7 @@ test "swatches are still added when the browser can't save them" {
 
 test "a damaged save starts a fresh sketchbook" {
   tab = open_game()
-  tab.store(:unsent, "sketchbook", `{"attempts":[{"round":"honey","aim":{"sun":999,"tilt":0}}]}`)
-  tab.reload()
+  reload_with(tab, `{"attempts":[{"round":"honey","aim":{"sun":999,"tilt":0}}]}`)
   attempt(tab, -40, 290)
   expect swatches(tab) == ["100"]
 }

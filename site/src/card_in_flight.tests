@@ -1,7 +1,10 @@
 // What her card shows while a pulse flies, and as it lands.
 import sim { always }
 import test_tabs { BrowserTab, css, wait }
-import ./helpers { aim_with_sliders, attempt, beam_at, open_game, rgb, swatches }
+import ./helpers {
+  attempt, beam_at, is_flying, launch, open_game, paint, painted, percent_shown, rgb, said,
+  store_save, swatches,
+}
 import ./rules/flight { Pulse, fly }
 import ./rules/judge { likeness }
 import ./rules/subject { Subject }
@@ -11,10 +14,9 @@ with test_tabs
 data Card { stroke: Text, percent: Int, caption: Text }
 
 fn card(tab: BrowserTab) -> Card {
-  [percent] = tab.texts(css(".score strong")) else panic("there isn't just one percent")
   Card {
-    stroke: (tab.attribute(css(".arrived .paint"), "fill") else panic("there's no stroke"))[1..7],
-    percent: percent.strip_suffix("%")?.to_int() else panic("it isn't a whole percent"),
+    stroke: (paint(tab, "arrived") else panic("there's no stroke"))[1..7],
+    percent: percent_shown(tab).strip_suffix("%")?.to_int() else panic("it isn't a whole percent"),
     caption: tab.texts(css(".comparison figcaption"))[1],
   }
 }
@@ -26,16 +28,11 @@ fn is_untried(tab: BrowserTab) -> Bool {
   tab.is_visible("Nothing yet") and tab.count(css(".arrived, .score")) == 0
 }
 
-fn launch(tab: BrowserTab, sun: Int, tilt: Int) {
-  aim_with_sliders(tab, sun, tilt)
-  tab.click("Send a pulse")
-}
-
 // The card at each frame until the pulse lands. Nothing may be judged before then.
 fn watch(tab: BrowserTab) -> List<Card> {
   earlier = swatches(tab)
   var seen = List<Card>()
-  while tab.is_visible("Hurry it along") {
+  while is_flying(tab) {
     expect tab.count(css(".verdict .stars, .remark")) == 0 and swatches(tab) == earlier
     expect tab.is_visible("On its way…")
     seen.push(card(tab))
@@ -60,19 +57,19 @@ test "a pale pulse starts white, and its percent climbs to its score" {
   expect Set.of(seen.map(it => it.stroke)).size > 5 and Set.of(seen.map(it => it.percent)).size > 5
   for i in 1..seen.size { expect seen[i].percent >= seen[i - 1].percent }
   expect card(tab) == landed("fae2ad", 72) and swatches(tab) == ["72"]
-  expect tab.texts(css(".remark")) == ["Too pale. It wants a longer path through the air."]
+  expect said(tab) == "Too pale. It wants a longer path through the air."
 }
 
 test "a pulse that passes through her color earns nothing for it" {
   set_time_limit(120s)
   tab = open_game()
   tab.set_frame_rate(20)
-  bare = tab.attribute(css(".easel .sun"), "fill")
+  bare = painted(tab, "sun")
   launch(tab, -110, 370)
   var percents = List<Int>()
-  while tab.is_visible("Hurry it along") {
+  while is_flying(tab) {
     expect tab.count(css(".earned")) == 0 and not tab.is_visible("Next color")
-    expect tab.attribute(css(".easel .sun"), "fill") == bare
+    expect painted(tab, "sun") == bare
     percents.push(card(tab).percent)
     wait(50ms)
   }
@@ -82,9 +79,9 @@ test "a pulse that passes through her color earns nothing for it" {
   expect percents[..peak] == percents[..peak].sorted()
   expect percents[peak..] == percents[peak..].sorted().reversed()
   expect card(tab) == landed("ed8d20", 41)
-  expect tab.texts(css(".remark")) == ["Too deep. It wants a shorter path through the air."]
+  expect said(tab) == "Too deep. It wants a shorter path through the air."
   expect tab.count(css(".earned")) == 0 and not tab.is_visible("Next color")
-  expect tab.attribute(css(".easel .sun"), "fill") == bare
+  expect painted(tab, "sun") == bare
 }
 
 // How much of each band the bars say is left.
@@ -101,7 +98,7 @@ test "the percent leaps as the pulse skips off a lake" {
   launch(tab, -35, 236)
   expect card(tab) == flying("ffffff", 0)
   var has_skipped = false
-  while tab.is_visible("Hurry it along") {
+  while is_flying(tab) {
     // Air hardly touches red, and a lake takes two thirds of it.
     has_skipped = bars(tab)[6] < 50
     expect if has_skipped { card(tab).percent > 70 } else { card(tab).percent < 40 }
@@ -151,13 +148,13 @@ test "on a phone the card and the button stay in view, and aiming again changes 
   tab.resize(390, 800)
   launch(tab, -40, 290)
   undisturbed = watch(tab)
-  tab.store(:unsent, "sketchbook", none)
+  store_save(tab, none)
   tab.reload()
   launch(tab, -40, 290)
   button = tab.bounding_box("Hurry it along")
   tab.type("Sun", "90")
   var seen = List<Card>()
-  while tab.is_visible("Hurry it along") {
+  while is_flying(tab) {
     expect tab.bounding_box("Hurry it along") == button and tab.bounding_box("The sky").y == 0.0
     for box in tab.bounding_boxes(css(".arrived, .score strong, .send")) {
       expect box.y >= 0.0 and box.y + box.height <= 800.0
@@ -225,7 +222,7 @@ test "the counting moves nothing, and the stroke and the percent stay put at the
   others = css(".studio > :not(.verdict), .comparison svg, .comparison figcaption, .send")
   (boxes, stroke) = (tab.bounding_boxes(others), tab.bounding_box(css(".arrived")))
   percent = place_of_percent(tab)
-  while tab.is_visible("Hurry it along") {
+  while is_flying(tab) {
     expect tab.bounding_boxes(others) == boxes and place_of_percent(tab) == percent
     wait(200ms)
   }
@@ -253,7 +250,7 @@ test "the stroke, the percent, the bars and the trail's head show one moment, at
   if is_hurried { tab.click("Hurry it along") }
 
   var step = 0
-  while tab.is_visible("Hurry it along") {
+  while is_flying(tab) {
     shown = (card(tab), bars(tab))
     step += path[step..].find_where(pulse => moment_of(pulse, subject) == shown)
       else panic("the card and the bars match no step from here on")

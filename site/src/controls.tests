@@ -1,5 +1,5 @@
 import test_tabs { wait }
-import ./helpers { aim_with_sliders, open_game, readings }
+import ./helpers { aim_with_sliders, is_flying, open_game, readings }
 
 with test_tabs
 
@@ -34,7 +34,7 @@ test "the sun goes on round the orbit, and the tilt stops at its end" {
 test "Space sends one pulse, however long it's held" {
   tab = open_game()
   tab.key_down("space")
-  expect tab.is_visible("Hurry it along")
+  expect is_flying(tab)
   wait(3s)
   tab.key_repeat("space")
   expect tab.is_visible("Send a pulse")

@@ -1,16 +1,15 @@
 // What the page does with a save that it can't read in full.
 import test_tabs { BrowserTab, TabStorageArea, becomes_true, css, role }
-import ./helpers { attempt, open_game, readings, send, start_over, swatches }
+import ./helpers {
+  attempt, notices, old_area, open_game, paint, painting_tally, percent_shown, readings,
+  reload_with, said, save_area, save_key, saved_text, send, start_over, swatches,
+}
 
 with test_tabs
 
 const one_lost = "1 saved swatch couldn't be read. The rest are here."
 const two_lost = "2 saved swatches couldn't be read. The rest are here."
 const all_lost = "Your saved swatches couldn't be read, so this painting starts afresh."
-
-fn notices(tab: BrowserTab) -> List<Text> { tab.texts(role(:alert)) }
-
-fn saved_text(tab: BrowserTab) -> Text { tab.stored(:unsent, "sketchbook") else panic("no save") }
 
 // Sends three pulses, of 100%, 72% and 100%, and returns the save that they leave.
 fn send_the_three(tab: BrowserTab) -> Text {
@@ -23,33 +22,21 @@ fn send_the_three(tab: BrowserTab) -> Text {
 
 fn without_second_sun(text: Str) -> Text { text.replace(`"sun":335`, `"sun":999`) }
 
-fn reload_with(tab: BrowserTab, text: Str, area: TabStorageArea = :unsent) {
-  tab.store(area, "sketchbook", text)
-  tab.reload()
-}
-
 fn swatches_of(tab: BrowserTab, round: Str) -> List<Text> {
   tab.click(round)
   swatches(tab)
 }
 
-fn tally(tab: BrowserTab) -> List<Text> {
-  tab.click("Look at her painting")
-  words = tab.texts(css(".tally"))
-  tab.click("Back to the sky")
-  words
-}
-
 fn expect_all_but_the_second(tab: BrowserTab) {
   expect tab.is_visible("Color 5 of 8") and readings(tab) == ["26°", "-32.8°"]
   expect swatches(tab) == ["100"] and swatches_of(tab, "Round 1: Honey") == ["100"]
-  expect tally(tab) == ["6 of 24 stars, from 2 pulses of sunlight."]
+  expect painting_tally(tab) == "6 of 24 stars, from 2 pulses of sunlight."
   expect notices(tab) == [one_lost]
 }
 
 fn expect_afresh(tab: BrowserTab) {
   expect tab.is_visible("Color 1 of 8") and readings(tab) == ["-25°", "30.0°"]
-  expect tally(tab) == ["0 of 24 stars, from 0 pulses of sunlight."]
+  expect painting_tally(tab) == "0 of 24 stars, from 0 pulses of sunlight."
   expect notices(tab) == [all_lost]
 }
 
@@ -67,7 +54,7 @@ test "one damaged attempt is left out, and the page says so until the next send"
   expect becomes_true(10s, () => swatches(tab) == ["100", "100"])
 
   tab.reload()
-  expect notices(tab) == [] and tally(tab) == ["6 of 24 stars, from 3 pulses of sunlight."]
+  expect notices(tab) == [] and painting_tally(tab) == "6 of 24 stars, from 3 pulses of sunlight."
 }
 
 test "the page opens at the last attempt that can be read, and counts those that can't" {
@@ -94,21 +81,21 @@ test "an earlier version's damaged save is read by the same rules, and opening i
   set_time_limit(120s)
   damaged = without_second_sun(send_the_three(open_game(browser: "elsewhere")))
   tab = open_game()
-  reload_with(tab, damaged, area: :local)
+  reload_with(tab, damaged, area: old_area)
   expect_all_but_the_second(tab)
-  expect tab.stored_keys(:unsent) == [] and tab.stored_keys(:local) == ["sketchbook"]
+  expect tab.stored_keys(save_area) == [] and tab.stored_keys(old_area) == [save_key]
 
   start_over(tab)
   expect notices(tab) == []
   tab.reload()
-  expect notices(tab) == [] and tally(tab) == ["0 of 24 stars, from 0 pulses of sunlight."]
+  expect notices(tab) == [] and painting_tally(tab) == "0 of 24 stars, from 0 pulses of sunlight."
 }
 
 test "damage to the newer save doesn't bring back an earlier painting that was erased" {
   set_time_limit(120s)
   earlier = send_the_three(open_game(browser: "elsewhere"))
   tab = open_game()
-  reload_with(tab, earlier, area: :local)
+  reload_with(tab, earlier, area: old_area)
   start_over(tab)
   attempt(tab, -25, 300)
   expect swatches(tab) == ["72"]
@@ -122,7 +109,7 @@ test "damage to the newer save doesn't bring back an earlier painting that was e
 
 test "starting over ends the notice in every tab, even with no swatch left to erase" {
   (one, other) = (open_game(), open_game())
-  reload_with(one, "", area: each(TabStorageArea.local, TabStorageArea.unsent))
+  reload_with(one, "", area: each(old_area, save_area))
   other.reload()
   expect notices(one) == [all_lost] and notices(other) == [all_lost]
   start_over(one)
@@ -172,13 +159,13 @@ test "a light that has lost a digit keeps its percent, its stars and a remark" {
   expect_dimmed(tab)
 
   send(tab)
-  expect swatches(tab) == ["43", "100"] and tab.texts(css(".remark")) == ["That's it exactly!"]
+  expect swatches(tab) == ["43", "100"] and said(tab) == "That's it exactly!"
   tab.click("Attempt 1: 43%")
   expect_dimmed(tab)
 }
 
 fn expect_dimmed(tab: BrowserTab) {
-  expect tab.attribute(css(".arrived .paint"), "fill") == "#954e01ff"
-  expect tab.texts(css(".score strong")) == ["43%"] and tab.count(css(".score .earned")) == 0
-  expect tab.texts(css(".remark")) == ["That aim was right. Send it again."] and notices(tab) == []
+  expect paint(tab, "arrived") == "#954e01ff"
+  expect percent_shown(tab) == "43%" and tab.count(css(".score .earned")) == 0
+  expect said(tab) == "That aim was right. Send it again." and notices(tab) == []
 }

@@ -3,7 +3,10 @@
 import json
 import random
 import test_tabs { BrowserTab, TabStorageArea, becomes_true, css, role }
-import ./helpers { attempt, open_game, readings, start_over, swatches, title }
+import ./helpers {
+  attempt, notices, old_area, open_game, readings, save_area, start_over, store_save, swatches,
+  title,
+}
 import ./rules/aim { Aim, Tilt }
 import ./rules/flight { fly }
 import ./rules/sketchbook { Attempt }
@@ -53,11 +56,11 @@ fn Save.notices(self) -> List<Text> {
   ]
 }
 
-// `save` is the newest, and `area` is where it is. The earlier version's stays in :local for good.
+// `save` is the newest, and `area` is where it is. The one in the old area stays there for good.
 type Model {
   tabs: List<BrowserTab>,
   save: Save = Save {},
-  area: TabStorageArea = :local,
+  area: TabStorageArea = old_area,
   pulses_sent: Int = 0,
 }
 
@@ -79,12 +82,13 @@ fn Model.make(edit self, move: Move, edit rng: random.Rng) {
       sent = @next_attempt(if move == :send { honey } else { study })
       go_to(tab, sent.subject)
       attempt(tab, sent.aim.sun_from_top(), sent.aim.tilt)
-      (@save, @area) = (Save { entries: (@save.readable() + [sent]).map(it => some(it)) }, :unsent)
+      (@save, @area) =
+        (Save { entries: (@save.readable() + [sent]).map(it => some(it)) }, save_area)
     }
     :start_over => {
       start_over(tab)
       kept = @save.readable().filter(it => it.subject == study)
-      (@save, @area) = (Save { entries: kept.map(it => some(it)) }, :unsent)
+      (@save, @area) = (Save { entries: kept.map(it => some(it)) }, save_area)
     }
     :reload => {
       go_to(tab, honey)
@@ -106,7 +110,7 @@ fn Model.make(edit self, move: Move, edit rng: random.Rng) {
 }
 
 fn Model.store_and_reload(self, edit rng: random.Rng) {
-  @tabs[0].store(@area, "sketchbook", @save.text(edit rng))
+  store_save(@tabs[0], @save.text(edit rng), area: @area)
   for tab in @tabs { tab.reload() }
 }
 
@@ -118,7 +122,7 @@ fn Model.expect_shown(self) {
       .map(it => if it.arrival is none { "miss" } else { "{it.swatch().score}" })
 
     expect swatches(tab) == scores
-    expect tab.texts(role(:alert)) == @save.notices()
+    expect notices(tab) == @save.notices()
   }
 }
 

@@ -1,6 +1,5 @@
-import json
 import test_tabs { BrowserTab, css, role }
-import ./helpers { attempt, open_game, swatches }
+import ./helpers { attempt, open_game, paint, painted, painting_tally, said, store_book, swatches }
 import ./rules/aim { Aim }
 import ./rules/rounds { Round, solution }
 import ./rules/sketchbook { Sketchbook }
@@ -9,21 +8,19 @@ with test_tabs
 
 const bare = "#fffcf4ff"
 
-fn fill(tab: BrowserTab, shape: Str) -> Text? { tab.attribute(css(".easel .{shape}"), "fill") }
-
 test "a color goes into the painting once it has a star, and a better one replaces it" {
   tab = open_game()
   attempt(tab, 15, 0)
-  expect fill(tab, "sun") == bare and not tab.is_visible("Next color")
+  expect painted(tab, "sun") == bare and not tab.is_visible("Next color")
 
   attempt(tab, -38, 322)
-  expect tab.count(css(".score .earned")) == 1 and tab.has_text(css(".remark"), "I can use that.")
-  expect fill(tab, "sun") == tab.attribute(css(".arrived .paint"), "fill")
-  expect fill(tab, "sun") != "#f6cb79ff" and fill(tab, "meadow") == bare
+  expect tab.count(css(".score .earned")) == 1 and said(tab).contains("I can use that.")
+  expect painted(tab, "sun") == paint(tab, "arrived")
+  expect painted(tab, "sun") != "#f6cb79ff" and painted(tab, "meadow") == bare
 
   attempt(tab, -40, 290)
   attempt(tab, 15, 0)
-  expect fill(tab, "sun") == "#f6cb79ff"
+  expect painted(tab, "sun") == "#f6cb79ff"
   tab.click("Next color")
   expect tab.is_visible("Color 2 of 8") and swatches(tab) == []
   expect tab.count(css(".lake.wanted")) == 1 and tab.count(css(".sun.wanted")) == 0
@@ -40,7 +37,7 @@ test "the whole game can be played through to the finished painting" {
 
   expect tab.is_visible(role(:dialog, "Sunset, in your light"))
   expect tab.texts(css(".tally")) == ["24 of 24 stars, from 9 pulses of sunlight."]
-  expect tab.count(css(".bare")) == 0 and fill(tab, "lake") == "#ed8d20ff"
+  expect tab.count(css(".bare")) == 0 and painted(tab, "lake") == "#ed8d20ff"
 
   tab.click(css(".exhibit .studies"))
   expect tab.count(role(:dialog)) == 1 and tab.is_focused("Study 1, 0 stars")
@@ -63,7 +60,7 @@ test "starting over asks first, and then clears everything" {
 
   tab.click("Start a new painting")
   tab.click("Start over")
-  expect tab.is_visible("Color 1 of 8") and fill(tab, "high_sky") == bare
+  expect tab.is_visible("Color 1 of 8") and painted(tab, "high_sky") == bare
   tab.reload()
   tab.click("Round 5: Rose")
   expect swatches(tab) == []
@@ -75,7 +72,7 @@ test "starting over keeps the studies, even one that this tab hasn't heard of" {
   var book = Sketchbook()
   book.record(:round(:honey), solution(:honey))
   book.record(:study(5), Aim { sun: 310, tilt: 600 })
-  tab.store(:unsent, "sketchbook", json.encode(book), is_heard: false)
+  store_book(tab, book, is_heard: false)
 
   tab.click("Look at her painting")
   tab.click("Start a new painting")
@@ -84,6 +81,5 @@ test "starting over keeps the studies, even one that this tab hasn't heard of" {
   expect tab.is_visible("Color 1 of 8") and swatches(tab) == []
   tab.reload()
   expect tab.is_visible("Study 5") and swatches(tab) == ["miss"]
-  tab.click("Look at her painting")
-  expect tab.texts(css(".tally")) == ["0 of 24 stars, from 0 pulses of sunlight."]
+  expect painting_tally(tab) == "0 of 24 stars, from 0 pulses of sunlight."
 }

@@ -1,6 +1,9 @@
 import json
 import test_tabs { BrowserTab, wait }
-import ./helpers { aim_with_sliders, attempt, beam_at, open_game, rgb, swatches }
+import ./helpers {
+  aim_with_sliders, attempt, beam_at, is_flying, launch, old_area, open_game, reload_with, rgb,
+  store_book, stored_save, swatches,
+}
 import ./rules/aim { Aim }
 import ./rules/sketchbook { Sketchbook }
 import ./rules/vector { Vector }
@@ -12,10 +15,9 @@ fn on_axis(x: F64) -> Vector { Vector { x } }
 
 test "a pulse travels slowly, and leaves a trail that turns from white to yellow" {
   tab = open_game()
-  aim_with_sliders(tab, -90, 0)
-  tab.click("Send a pulse")
+  launch(tab, -90, 0)
   wait(1s)
-  expect tab.is_visible("Hurry it along")
+  expect is_flying(tab)
   expect beam_at(tab, on_axis(-400.0)) == rgb(255, 255, 255)
   expect beam_at(tab, on_axis(-180.0)).a == 0
 
@@ -38,8 +40,7 @@ test "the lost light glows blue beside the trail, but not out in space" {
 
 test "changing rounds clears the sky, even in the middle of a flight" {
   tab = open_game()
-  aim_with_sliders(tab, -90, 0)
-  tab.click("Send a pulse")
+  launch(tab, -90, 0)
   wait(1s)
   tab.click("Round 2: That orange")
   wait(1s)
@@ -48,7 +49,7 @@ test "changing rounds clears the sky, even in the middle of a flight" {
 
 // The round and the aim of each attempt in the browser's storage.
 fn saved_attempts(tab: BrowserTab) -> List<(Text, Int, Int)> {
-  text = tab.stored(:unsent, "sketchbook") else return []
+  text = stored_save(tab) else return []
   kept = json.try_decode<Sketchbook>(text) else panic("the sketchbook can't be read")
   kept.attempts.map(it => ("{it.subject}", it.aim.sun, it.aim.tilt))
 }
@@ -71,7 +72,7 @@ test "a send keeps an attempt that another tab has saved, even before it has hea
   tab = open_game()
   var others = Sketchbook()
   others.record(:round(:rose), Aim { sun: 26, tilt: -328 })
-  tab.store(:unsent, "sketchbook", json.encode(others), is_heard: false)
+  store_book(tab, others, is_heard: false)
   attempt(tab, -40, 290)
   expect saved_attempts(tab) == [("rose", 26, -328), ("honey", 320, 290)]
 }
@@ -79,7 +80,7 @@ test "a send keeps an attempt that another tab has saved, even before it has hea
 test "a pulse that's sent before this tab hears of a fresh start flies on, and is shown" {
   tab = open_game()
   for _ in 0..2 { attempt(tab, -90, 0) }
-  tab.store(:unsent, "sketchbook", json.encode(Sketchbook()), is_heard: false)
+  store_book(tab, Sketchbook(), is_heard: false)
   attempt(tab, -40, 290)
   expect saved_attempts(tab) == [("honey", 320, 290)] and tab.is_visible("That's it exactly!")
 }
@@ -88,8 +89,7 @@ test "swatches that an earlier version saved are carried on from, until the play
   var earlier = Sketchbook()
   earlier.record(:round(:rose), Aim { sun: 26, tilt: -328 })
   tab = open_game()
-  tab.store(:local, "sketchbook", json.encode(earlier))
-  tab.reload()
+  reload_with(tab, json.encode(earlier), area: old_area)
   expect tab.is_visible("Color 5 of 8") and swatches(tab) == ["100"]
   if each(true, false) {
     attempt(tab, -90, 0)
@@ -107,7 +107,7 @@ test "starting over erases a round's attempt that this tab hasn't heard of" {
   tab = open_game()
   var others = Sketchbook()
   others.record(:round(:rose), Aim { sun: 26, tilt: -328 })
-  tab.store(:unsent, "sketchbook", json.encode(others), is_heard: false)
+  store_book(tab, others, is_heard: false)
   helpers.start_over(tab)
   expect saved_attempts(tab) == []
 }

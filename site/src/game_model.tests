@@ -4,7 +4,7 @@
 import json
 import random
 import test_tabs { BrowserTab, becomes_true, css }
-import ./helpers { aim_with_sliders, open_game }
+import ./helpers { launch, let_it_land, open_game, paint, store_book }
 import ./rules/aim { Aim, Tilt }
 import ./rules/sketchbook { Sketchbook }
 import ./rules/subject { Subject }
@@ -41,12 +41,11 @@ fn Model.make(edit self, move: Move, edit rng: random.Rng) {
     :send if @in_the_air is none => {
       (@chosen, @in_the_air) = (@tries(), @tries())
       aim = @record(@subject)
-      aim_with_sliders(@tab, aim.sun_from_top(), aim.tilt)
-      @tab.click("Send a pulse")
+      launch(@tab, aim.sun_from_top(), aim.tilt)
     }
     :send | :land => {
       if @in_the_air is not none { @tab.click("Hurry it along") }
-      expect becomes_true(5s, () => @tab.is_visible("Send a pulse"))
+      let_it_land(@tab, within: 5s)
       @in_the_air = none
     }
     :revisit => {
@@ -57,11 +56,11 @@ fn Model.make(edit self, move: Move, edit rng: random.Rng) {
     }
     :other_sends => {
       _ = @record(@subject)
-      @tab.store(:unsent, "sketchbook", json.encode(@book))
+      store_book(@tab, @book)
     }
     :other_sends_elsewhere => {
       for subject in [Subject.round(:rose), Subject.study(6)] { _ = @record(subject) }
-      @tab.store(:unsent, "sketchbook", json.encode(@book))
+      store_book(@tab, @book)
     }
     :other_starts_over => {
       erased = replace(edit @book, Sketchbook())
@@ -73,7 +72,7 @@ fn Model.make(edit self, move: Move, edit rng: random.Rng) {
 
       // This tab may not hear of it until the new painting has some swatches.
       for _ in 0..rng.below(4) { _ = @record(:round(:honey)) }
-      @tab.store(:unsent, "sketchbook", json.encode(@book))
+      store_book(@tab, @book)
     }
   }
 }
@@ -94,8 +93,7 @@ fn Model.expect_shown(self) {
 
   index = @chosen else (count - 1)
   expect @tab.count(css(".swatches li:nth-child({index + 1}) [aria-pressed=true]")) == 1
-  expect @tab.attribute(css(".arrived .paint"), "fill")
-    == "{@book.swatches(@subject)[index].color}ff"
+  expect paint(@tab, "arrived") == "{@book.swatches(@subject)[index].color}ff"
 }
 
 test "whatever another tab does, the card and the sky show only attempts that still exist" {

@@ -1,7 +1,11 @@
 // Steps and questions that the page's tests share.
-import test_tabs { BrowserTab, TestColor, becomes_true, css, open_tab, wait }
+import json
+import test_tabs { BrowserTab, TabStorageArea, TestColor, becomes_true, css, open_tab, role, wait }
+import ./rules/sketchbook { Sketchbook }
 import ./rules/studies { Study, setting }
 import ./rules/vector { Vector }
+
+// Playing.
 
 // At this size the sky is 956 pixels square, so a pixel is one unit of the world.
 pub fn open_game(address: Str = "/", browser: Str = "tab") -> BrowserTab {
@@ -12,42 +16,35 @@ pub fn open_game(address: Str = "/", browser: Str = "tab") -> BrowserTab {
   tab
 }
 
-pub fn scenery_at(tab: BrowserTab, point: Vector) -> TestColor {
-  tab.color_at(css("canvas.scenery"), 478.0 + point.x, 478.0 + point.y)
-}
-
-pub fn rgb(r: Int, g: Int, b: Int) -> TestColor { TestColor { r, g, b, a: 255 } }
-
-pub fn beam_at(tab: BrowserTab, point: Vector) -> TestColor {
-  tab.color_at(css("canvas.beam"), 478.0 + point.x, 478.0 + point.y)
-}
-
 pub fn point_at(tab: BrowserTab, point: Vector) {
   tab.point_at("The sky", 478.0 + point.x, 478.0 + point.y)
 }
-
-// The sun's bearing and the tilt, as they're shown.
-pub fn readings(tab: BrowserTab) -> List<Text> { tab.texts(css(".reading")) }
 
 pub fn aim_with_sliders(tab: BrowserTab, sun: Int, tilt: Int) {
   tab.type("Sun", "{sun}")
   tab.type("Tilt", "{tilt}")
 }
 
+// Aims and sends a pulse, and leaves it in the air.
+pub fn launch(tab: BrowserTab, sun: Int, tilt: Int) {
+  aim_with_sliders(tab, sun, tilt)
+  tab.click("Send a pulse")
+}
+
+pub fn let_it_land(tab: BrowserTab, within: Duration = 20s) {
+  expect becomes_true(within, () => tab.is_visible("Send a pulse"))
+}
+
 // Sends a pulse, and hurries it until it has landed.
 pub fn send(tab: BrowserTab) {
   tab.click("Send a pulse")
   tab.click("Hurry it along")
-  expect becomes_true(5s, () => tab.is_visible("Send a pulse"))
+  let_it_land(tab, within: 5s)
 }
 
 pub fn attempt(tab: BrowserTab, sun: Int, tilt: Int) {
   aim_with_sliders(tab, sun, tilt)
   send(tab)
-}
-
-pub fn start_over(tab: BrowserTab) {
-  for button in ["Look at her painting", "Start a new painting", "Start over"] { tab.click(button) }
 }
 
 // It passes outside the air, in any sky.
@@ -62,23 +59,99 @@ pub fn choose_study(tab: BrowserTab, study: Study) {
   tab.click(css("#choice-{study}"))
 }
 
-pub fn title(tab: BrowserTab) -> Text { tab.texts(css(".round-title")).join("") }
-
-// What the sheet says, and then what the painting says.
-pub fn tallies(tab: BrowserTab) -> List<Text> {
-  var words = List<Text>()
-  for button in ["Studies", "Look at her painting"] {
-    tab.click(button)
-    words.append(tab.texts(css(".tally")))
-    tab.press("escape")
-  }
-
-  words
+pub fn start_over(tab: BrowserTab) {
+  for button in ["Look at her painting", "Start a new painting", "Start over"] { tab.click(button) }
 }
+
+// What the page shows.
+
+// This is "" if there's no such element.
+fn only_text(tab: BrowserTab, selector: Str) -> Text {
+  match tab.texts(css(selector)) {
+    [] => ""
+    [text] => text
+    else => panic("there's more than one {selector}")
+  }
+}
+
+pub fn is_flying(tab: BrowserTab) -> Bool { tab.is_visible("Hurry it along") }
+pub fn title(tab: BrowserTab) -> Text { only_text(tab, ".round-title") }
+pub fn said(tab: BrowserTab) -> Text { only_text(tab, ".remark") }
+pub fn percent_shown(tab: BrowserTab) -> Text { only_text(tab, ".score strong") }
+pub fn notices(tab: BrowserTab) -> List<Text> { tab.texts(role(:alert)) }
+
+// The sun's bearing and the tilt, as they're shown.
+pub fn readings(tab: BrowserTab) -> List<Text> { tab.texts(css(".reading")) }
 
 // The words under each of the round's swatches.
 pub fn swatches(tab: BrowserTab) -> List<Text> { tab.texts(css(".swatches li")) }
 
+// The color of a stroke on her card, which is "target" or "arrived".
+pub fn paint(tab: BrowserTab, stroke: Str) -> Text? {
+  tab.attribute(css(".{stroke} .paint"), "fill")
+}
+
+// The color of a shape in her painting, such as "sun".
+pub fn painted(tab: BrowserTab, shape: Str) -> Text? {
+  tab.attribute(css(".easel .{shape}"), "fill")
+}
+
+fn tally_behind(tab: BrowserTab, button: Str, way_back: Str) -> Text {
+  tab.click(button)
+  words = only_text(tab, ".tally")
+  tab.click(way_back)
+  words
+}
+
+pub fn painting_tally(tab: BrowserTab) -> Text {
+  tally_behind(tab, "Look at her painting", "Back to the sky")
+}
+
+// What the sheet says, and then what the painting says.
+pub fn tallies(tab: BrowserTab) -> List<Text> {
+  [tally_behind(tab, "Studies", "Close"), painting_tally(tab)]
+}
+
 pub fn has_background(tab: BrowserTab, selector: Str, color: Str) -> Bool {
   (tab.attribute(css(selector), "style") else "").contains(color)
+}
+
+pub fn rgb(r: Int, g: Int, b: Int) -> TestColor { TestColor { r, g, b, a: 255 } }
+
+pub fn scenery_at(tab: BrowserTab, point: Vector) -> TestColor {
+  tab.color_at(css("canvas.scenery"), 478.0 + point.x, 478.0 + point.y)
+}
+
+pub fn beam_at(tab: BrowserTab, point: Vector) -> TestColor {
+  tab.color_at(css("canvas.beam"), 478.0 + point.x, 478.0 + point.y)
+}
+
+// The save. Its place is spelled out here, so that a page which moved it would fail.
+
+pub const save_key = "sketchbook"
+pub const save_area = TabStorageArea.unsent
+
+// The page saved here before its saves outlasted a kill.
+pub const old_area = TabStorageArea.local
+
+pub fn stored_save(tab: BrowserTab) -> Text? { tab.stored(save_area, save_key) }
+pub fn saved_text(tab: BrowserTab) -> Text { stored_save(tab) else panic("no save") }
+
+// The page takes this for another tab's write, unless it isn't heard.
+pub fn store_save(
+  tab: BrowserTab,
+  text: Str?,
+  area: TabStorageArea = save_area,
+  is_heard: Bool = true,
+) {
+  tab.store(area, save_key, text, is_heard: is_heard)
+}
+
+pub fn store_book(tab: BrowserTab, book: Sketchbook, is_heard: Bool = true) {
+  store_save(tab, json.encode(book), is_heard: is_heard)
+}
+
+pub fn reload_with(tab: BrowserTab, text: Str, area: TabStorageArea = save_area) {
+  store_save(tab, text, area: area)
+  tab.reload()
 }

@@ -1,11 +1,11 @@
 import test_tabs { BrowserTab, css, role, wait }
-import ./helpers { open_game, send, swatches }
+import ./helpers { open_game, send, store_save, swatches }
 
 with test_tabs
 
 // This brings up the longest notice.
 fn reload_with_damage(tab: BrowserTab) {
-  tab.store(:unsent, "sketchbook", "", is_heard: false)
+  store_save(tab, "", is_heard: false)
   tab.reload()
 }
 

@@ -1,13 +1,9 @@
 import test_tabs { BrowserTab, becomes_true, css, role, wait }
-import ./helpers { open_game, readings, swatches }
+import ./helpers { is_flying, let_it_land, open_game, readings, swatches }
 
 with test_tabs
 
-fn is_flying(tab: BrowserTab) -> Bool { tab.is_visible("Hurry it along") }
-
 fn is_in_dialog(tab: BrowserTab) -> Bool { tab.is_visible(role(:dialog)) }
-
-fn let_it_land(tab: BrowserTab) { expect becomes_true(20s, () => not is_flying(tab)) }
 
 fn press_space_and_wait(tab: BrowserTab) {
   tab.press("space")

@@ -5,7 +5,7 @@
 import json
 import random
 import test_tabs { BrowserTab, css, role, wait }
-import ./helpers { open_game }
+import ./helpers { open_game, store_book }
 import ./rules/aim { Aim }
 import ./rules/sketchbook { Sketchbook }
 
@@ -44,7 +44,7 @@ fn Twins.start_afresh(edit self) {
 
   @is_tabbing = false
   for tab in [@player, @twin] {
-    tab.store(:unsent, "sketchbook", json.encode(book))
+    store_book(tab, book)
 
     // A reload would stay in a study that had been opened.
     tab.visit("/")

@@ -1,5 +1,5 @@
 import test_tabs { BrowserTab, css, wait }
-import ./helpers { aim_with_sliders, attempt, open_game }
+import ./helpers { attempt, is_flying, launch, open_game }
 
 with test_tabs
 
@@ -27,10 +27,9 @@ test "the bars show the sunlight, then what arrived, and nothing for a miss" {
 test "no bar ever rises during a flight through everything in the sky" {
   tab = open_game()
   tab.click("Round 8: Mulberry")
-  aim_with_sliders(tab, -92, 420)
-  tab.click("Send a pulse")
+  launch(tab, -92, 420)
   var earlier = heights(tab), changes = 0
-  while tab.is_visible("Hurry it along") {
+  while is_flying(tab) {
     wait(200ms)
     later = heights(tab)
     for i in 0..7 { expect later[i] <= earlier[i] }

@@ -1,8 +1,9 @@
 // Playing studies, reaching them by their addresses, and keeping them apart from the painting.
 import test_tabs { BrowserTab, css, role, wait }
 import ./helpers {
-  aim_with_sliders, attempt, choose_study, match_study, open_game, readings, rgb, scenery_at, send,
-  start_over, swatches, tallies, title, wide_shot,
+  attempt, choose_study, launch, match_study, notices, old_area, open_game, paint, painting_tally,
+  percent_shown, readings, reload_with, rgb, said, save_area, saved_text, scenery_at, send,
+  start_over, store_save, stored_save, swatches, tallies, title, wide_shot,
 }
 import ./rules/studies { all_studies, setting }
 import ./rules/vector { polar }
@@ -22,13 +23,11 @@ const earlier_save = `{"attempts":[`
   + `{"round":"rose","aim":{"sun":26,"tilt":-328},`
   + `"arrival":{"bands":[2456887,3663798,2881215,1891440,2330297,6424327,9397678]}}]}`
 
-fn notices(tab: BrowserTab) -> List<Text> { tab.texts(role(:alert)) }
-
 // Its request, its color and its sky.
 fn expect_study_17(tab: BrowserTab) {
   expect title(tab) == "Study 17" and tab.address() == "/#study-17"
   expect tab.texts(css(".request")) == ["I saw this one in light that had ridden dense air."]
-  expect tab.attribute(css(".target .paint"), "fill") == "#df4e01ff"
+  expect paint(tab, "target") == "#df4e01ff"
 
   // This is the canvas on her easel.
   world = setting(17).world
@@ -41,11 +40,11 @@ test "a link opens a study, which plays as a round does and leaves the painting 
   tab = open_game(address: "/#study-17")
   expect_study_17(tab)
   expect readings(tab) == ["-50°", "0.0°"] and swatches(tab) == []
-  expect tab.stored_keys(:unsent) == [] and tab.stored_keys(:local) == []
+  expect tab.stored_keys(save_area) == [] and tab.stored_keys(old_area) == []
 
   wide_shot(tab)
-  expect swatches(tab) == ["miss"] and tab.attribute(css(".arrived .paint"), "fill") == "#000000ff"
-  expect tab.texts(css(".score strong")) == ["0%"]
+  expect swatches(tab) == ["miss"] and paint(tab, "arrived") == "#000000ff"
+  expect percent_shown(tab) == "0%"
   expect tab.is_visible("That one got away into space. Its trail shows how close it came.")
   expect tallies(tab) == ["0 of 300 stars, from 1 pulse of sunlight.", bare_painting]
 
@@ -81,19 +80,18 @@ test "Next color goes round from 100, and a number means the same whatever has b
 test "an earlier save goes on with studies, which outlast a new painting" {
   set_time_limit(120s)
   tab = open_game()
-  tab.store(:unsent, "sketchbook", earlier_save)
-  tab.reload()
+  reload_with(tab, earlier_save)
   expect title(tab) == "Rose Color 5 of 8" and notices(tab) == []
   tab.visit("/#study-5")
-  expect title(tab) == "Study 5" and tab.stored(:unsent, "sketchbook") == earlier_save
+  expect title(tab) == "Study 5" and stored_save(tab) == earlier_save
   wide_shot(tab)
-  expect tallies(tab)[1] == "6 of 24 stars, from 3 pulses of sunlight."
+  expect painting_tally(tab) == "6 of 24 stars, from 3 pulses of sunlight."
 
-  for (address, said) in [("/", none), ("/#study-101", some(no_such_study))] {
+  for (address, notice) in [("/", none), ("/#study-101", some(no_such_study))] {
     other = open_game(address: address)
     expect title(other) == "Study 5" and other.address() == "/#study-5"
     expect readings(other) == ["-50°", "60.0°"] and swatches(other) == ["miss"]
-    expect notices(other).join("") == (said else "")
+    expect notices(other).join("") == (notice else "")
   }
 
   start_over(tab)
@@ -113,8 +111,7 @@ test "a study's pulse flies on and counts when another tab starts a new painting
   for _ in 0..3 { send(one) }
   other = open_game()
   choose_study(one, 5)
-  aim_with_sliders(one, -50, 600)
-  one.click("Send a pulse")
+  launch(one, -50, 600)
   start_over(other)
   wait(400ms)
   expect one.is_visible("On its way…") and swatches(one) == []
@@ -152,8 +149,8 @@ test "a study's damaged attempt is left out and counted" {
   wide_shot(tab)
   choose_study(tab, 6)
   wide_shot(tab)
-  whole = tab.stored(:unsent, "sketchbook") else panic("no save")
-  tab.store(:unsent, "sketchbook", whole.replace(`-5","aim":{"sun":310`, `-5","aim":{"sun":999`))
+  whole = saved_text(tab)
+  store_save(tab, whole.replace(`-5","aim":{"sun":310`, `-5","aim":{"sun":999`))
 
   one_lost = "1 saved swatch couldn't be read. The rest are here."
   expect notices(open_game(address: "/#study-0")) == [one_lost, no_such_study]
@@ -170,7 +167,7 @@ test "a study that there isn't is said to be missing until the next send or move
   expect title(tab) == "Honey Color 1 of 8" and tab.address() == "/"
   for button in ["Increase Sun", "Studies", "Close"] { tab.click(button) }
   wait(1m)
-  expect notices(tab) == [no_such_study] and tab.stored_keys(:unsent) == []
+  expect notices(tab) == [no_such_study] and tab.stored_keys(save_area) == []
   tab.click(each("Send a pulse", "Round 1: Honey"))
   expect notices(tab) == []
 }
@@ -208,7 +205,7 @@ test "on a phone, Send needs no scrolling with the longest request, remark and n
   tab = open_game(address: "/#study-{study}")
   tab.resize(390, 800)
   attempt(tab, 179, 0)
-  expect tab.has_text(css(".remark"), "That one hit the ground.")
+  expect said(tab).contains("That one hit the ground.")
   tab.visit("/#study-x")
   (notice, button) = (tab.bounding_box(role(:alert)), tab.bounding_box("Send a pulse"))
   expect notice.y >= 0.0 and button.y + button.height <= 800.0

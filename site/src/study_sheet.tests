@@ -1,6 +1,6 @@
 import test_tabs { css, role }
 import ./helpers {
-  choose_study, has_background, match_study, open_game, readings, swatches, tallies, title,
+  choose_study, has_background, match_study, open_game, readings, rgb, swatches, tallies, title,
   wide_shot,
 }
 import ./rules/studies { all_studies }

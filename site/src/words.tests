@@ -1,15 +1,13 @@
 import json
 import random
 import test_tabs { BrowserTab, css }
-import ./helpers { attempt, open_game }
+import ./helpers { attempt, open_game, percent_shown, said, store_save }
 import ./rules/aim { Aim, SunBearing, Tilt }
 import ./rules/flight { fly }
 import ./rules/light { Haze, Light, Strength, full, white }
 import ./rules/studies { Feature, all_studies, setting }
 
 with test_tabs
-
-fn said(tab: BrowserTab) -> Text { tab.texts(css(".remark")).join("") }
 
 test "she asks for a color, and then says what each attempt needs" {
   tab = open_game()
@@ -104,12 +102,12 @@ test "whatever a save holds, a swatch has its percent, its stars and a remark" {
     }
 
     attempts = pairings(subject, aim, light)
-    tab.store(:unsent, "sketchbook", `{"attempts":` + json.encode(attempts) + "}")
+    store_save(tab, `{"attempts":` + json.encode(attempts) + "}")
     tab.visit("/?trial={trial}")
     for i, saved in attempts {
       tab.click(css(".swatches li:nth-child({i + 1}) button"))
       score = saved.swatch().score
-      expect tab.texts(css(".score strong")) == ["{score}%"] and said(tab) != ""
+      expect percent_shown(tab) == "{score}%" and said(tab) != ""
       expect tab.count(css(".score .stars > *")) == 3
       expect tab.count(css(".score .earned")) == [85, 93, 98].count(needed => score >= needed)
     }
