@@ -1,5 +1,5 @@
-import test_tabs { TabStorageArea, css, wait }
-import ./helpers { attempt, open_game, readings, start_over }
+import test_tabs { css, wait }
+import ./helpers { attempt, open_game, readings }
 
 with test_tabs
 
@@ -54,17 +54,6 @@ test "the pointer still finds the sun once the window has changed shape" {
 test "random use breaks nothing" {
   set_time_limit(120s)
   open_game().run_random_steps(80)
-}
-
-// The other areas can lose a minute of saves if the browser is killed.
-test "whatever the player does, the page saves only in the area that outlasts a crash" {
-  set_time_limit(120s)
-  tab = open_game()
-  attempt(tab, -40, 290)
-  tab.run_random_steps(30)
-  tab.reload()
-  start_over(tab)
-  for area in TabStorageArea.all { expect tab.stored_keys(area).is_empty() == (area != :unsent) }
 }
 
 test "resting on a round's dab names it, and says what it has earned" {

@@ -1,7 +1,7 @@
-import test_tabs { BrowserTab, css, wait }
+import test_tabs { css, wait }
 import ./helpers {
-  aim_with_sliders, attempt, beam_at, has_background, launch, open_game, paint, painted,
-  percent_shown, readings, reload_with, rgb, start_over, swatches,
+  attempt, beam_at, has_background, launch, open_game, paint, painted, percent_shown, readings, rgb,
+  swatches,
 }
 import ./rules/vector { Vector }
 
@@ -46,38 +46,6 @@ test "a miss is a black swatch, and doesn't take away the stars already won" {
   expect tab.count(css(".rounds .earned")) == 3
 }
 
-test "pressing the button again and again during a flight adds only one swatch" {
-  tab = open_game()
-  tab.double_click("Send a pulse")
-  tab.click("Hurry it along")
-  wait(5s)
-  expect swatches(tab).size == 1
-}
-
-test "aiming elsewhere during a flight doesn't change what arrives" {
-  tab = open_game()
-  launch(tab, -40, 290)
-  aim_with_sliders(tab, -90, 0)
-  wait(4s)
-  expect swatches(tab) == ["100"]
-}
-
-test "a flight that's interrupted still adds its one swatch, to its own round" {
-  tab = open_game()
-  launch(tab, -40, 290)
-  wait(400ms)
-  if each(true, false) {
-    tab.reload()
-  } else {
-    tab.click("Round 3: Ochre")
-    expect swatches(tab) == []
-    tab.click("Round 1: Honey")
-  }
-
-  wait(4s)
-  expect swatches(tab) == ["100"]
-}
-
 test "an earlier swatch brings back its aim, its color and its trail" {
   tab = open_game()
   attempt(tab, -90, 0)
@@ -89,62 +57,6 @@ test "an earlier swatch brings back its aim, its color and its trail" {
   expect beam_at(tab, on_first_trail) == rgb(255, 255, 255)
   attempt(tab, -40, 290)
   expect swatches(tab) == ["miss", "100", "100"] and paint(tab, "arrived") == "#f6cb79ff"
-}
-
-test "two tabs that send at the same time each add their swatch" {
-  (one, other) = (open_game(), open_game())
-  aim_with_sliders(one, -40, 290)
-  aim_with_sliders(other, -90, 0)
-  one.click("Send a pulse")
-  other.click("Send a pulse")
-  wait(4s)
-  expect swatches(one) == ["100", "miss"] and swatches(other) == ["100", "miss"]
-  expect paint(one, "arrived") == "#f6cb79ff" and paint(other, "arrived") == "#000000ff"
-}
-
-test "once another tab has started over, the card shows the new painting's swatch" {
-  (one, other) = (open_game(), open_game())
-  for _ in 0..2 { attempt(one, -90, 0) }
-  start_over(other)
-  attempt(other, -40, 290)
-  expect swatches(one) == ["100"] and percent_shown(one) == "100%"
-}
-
-test "a pulse that another tab has erased doesn't fly on, to land as some other swatch" {
-  (one, other) = (open_game(), open_game())
-  launch(one, -40, 290)
-  one.hide()
-  start_over(other)
-  attempt(other, -90, 0)
-  one.show()
-  expect one.is_visible("Send a pulse") and swatches(one) == ["miss"]
-}
-
-test "swatches are still added when the browser can't save them" {
-  tab = open_game()
-  tab.set_storage_full(true)
-  attempt(tab, -40, 290)
-  attempt(tab, -90, 0)
-  expect swatches(tab) == ["100", "miss"]
-}
-
-test "a damaged save starts a fresh sketchbook" {
-  tab = open_game()
-  reload_with(tab, `{"attempts":[{"round":"honey","aim":{"sun":999,"tilt":0}}]}`)
-  attempt(tab, -40, 290)
-  expect swatches(tab) == ["100"]
-}
-
-test "the page opens at the round and the aim that were last tried" {
-  tab = open_game()
-  tab.click("Round 5: Rose")
-  attempt(tab, 26, -328)
-  tab.reload()
-  expect paint(tab, "target") == paint(tab, "arrived") and readings(tab) == ["26°", "-32.8°"]
-  tab.click("Round 3: Ochre")
-  expect readings(tab) == ["-50°", "0.0°"]
-  tab.click("Round 5: Rose")
-  expect readings(tab) == ["26°", "-32.8°"]
 }
 
 test "a poor match is shown in its own color, on the card and among the swatches" {

@@ -1,8 +1,9 @@
 // What the page does with a save that it can't read in full.
-import test_tabs { BrowserTab, TabStorageArea, becomes_true, css, role }
+import test_tabs { BrowserTab, becomes_true, css }
 import ./helpers {
-  attempt, notices, old_area, open_game, paint, painting_tally, percent_shown, readings,
-  reload_with, said, save_area, save_key, saved_text, send, start_over, swatches,
+  attempt, bare_painting, choose_study, no_such_study, notices, old_area, open_game, paint,
+  painting_tally, percent_shown, readings, reload_with, said, save_area, save_key, saved_text, send,
+  start_over, store_save, swatches, title, wide_shot,
 }
 
 with test_tabs
@@ -36,7 +37,7 @@ fn expect_all_but_the_second(tab: BrowserTab) {
 
 fn expect_afresh(tab: BrowserTab) {
   expect tab.is_visible("Color 1 of 8") and readings(tab) == ["-25°", "30.0°"]
-  expect painting_tally(tab) == "0 of 24 stars, from 0 pulses of sunlight."
+  expect painting_tally(tab) == bare_painting
   expect notices(tab) == [all_lost]
 }
 
@@ -77,7 +78,7 @@ test "a save that's cut short starts the painting afresh, and the page says so" 
   }
 }
 
-test "an earlier version's damaged save is read by the same rules, and opening it saves nothing" {
+test "a damaged save in the old area is read by the same rules, and opening it saves nothing" {
   set_time_limit(120s)
   damaged = without_second_sun(send_the_three(open_game(browser: "elsewhere")))
   tab = open_game()
@@ -88,14 +89,14 @@ test "an earlier version's damaged save is read by the same rules, and opening i
   start_over(tab)
   expect notices(tab) == []
   tab.reload()
-  expect notices(tab) == [] and painting_tally(tab) == "0 of 24 stars, from 0 pulses of sunlight."
+  expect notices(tab) == [] and painting_tally(tab) == bare_painting
 }
 
-test "damage to the newer save doesn't bring back an earlier painting that was erased" {
+test "damage to the newer save doesn't bring back the old area's, which was erased" {
   set_time_limit(120s)
-  earlier = send_the_three(open_game(browser: "elsewhere"))
+  erased = send_the_three(open_game(browser: "elsewhere"))
   tab = open_game()
-  reload_with(tab, earlier, area: old_area)
+  reload_with(tab, erased, area: old_area)
   start_over(tab)
   attempt(tab, -25, 300)
   expect swatches(tab) == ["72"]
@@ -168,4 +169,31 @@ fn expect_dimmed(tab: BrowserTab) {
   expect paint(tab, "arrived") == "#954e01ff"
   expect percent_shown(tab) == "43%" and tab.count(css(".score .earned")) == 0
   expect said(tab) == "That aim was right. Send it again." and notices(tab) == []
+}
+
+test "a damaged save starts a fresh sketchbook" {
+  tab = open_game()
+  reload_with(tab, `{"attempts":[{"round":"honey","aim":{"sun":999,"tilt":0}}]}`)
+  attempt(tab, -40, 290)
+  expect swatches(tab) == ["100"]
+}
+
+test "a study's damaged attempt is left out and counted" {
+  set_time_limit(120s)
+  tab = open_game()
+  send(tab)
+  choose_study(tab, 5)
+  wide_shot(tab)
+  choose_study(tab, 6)
+  wide_shot(tab)
+  whole = saved_text(tab)
+  store_save(tab, whole.replace(`-5","aim":{"sun":310`, `-5","aim":{"sun":999`))
+
+  expect notices(open_game(address: "/#study-0")) == [one_lost, no_such_study]
+  other = open_game()
+  expect title(other) == "Study 6" and swatches(other) == ["miss"] and notices(other) == [one_lost]
+  choose_study(other, 5)
+  expect swatches(other) == []
+  other.click("Round 1: Honey")
+  expect swatches(other) == ["72"]
 }

@@ -2,7 +2,7 @@
 // attempts that can be read from the newest save there is, and say so if that's not all of them.
 import json
 import random
-import test_tabs { BrowserTab, TabStorageArea, becomes_true, css, role }
+import test_tabs { BrowserTab, TabStorageArea }
 import ./helpers {
   attempt, notices, old_area, open_game, readings, save_area, start_over, store_save, swatches,
   title,

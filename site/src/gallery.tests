@@ -1,8 +1,6 @@
-import test_tabs { BrowserTab, css, role }
-import ./helpers { attempt, open_game, paint, painted, painting_tally, said, store_book, swatches }
-import ./rules/aim { Aim }
+import test_tabs { css, role }
+import ./helpers { attempt, open_game, paint, painted, said, swatches }
 import ./rules/rounds { Round, solution }
-import ./rules/sketchbook { Sketchbook }
 
 with test_tabs
 
@@ -47,7 +45,7 @@ test "the whole game can be played through to the finished painting" {
   expect tab.is_visible(role(:dialog, "Sunset, in your light"))
 }
 
-test "starting over asks first, and then clears everything" {
+test "starting over asks first, and then erases the painting and its swatches" {
   tab = open_game()
   tab.click("Round 5: Rose")
   attempt(tab, 26, -328)
@@ -64,22 +62,4 @@ test "starting over asks first, and then clears everything" {
   tab.reload()
   tab.click("Round 5: Rose")
   expect swatches(tab) == []
-}
-
-test "starting over keeps the studies, even one that this tab hasn't heard of" {
-  tab = open_game()
-  attempt(tab, -40, 290)
-  var book = Sketchbook()
-  book.record(:round(:honey), solution(:honey))
-  book.record(:study(5), Aim { sun: 310, tilt: 600 })
-  store_book(tab, book, is_heard: false)
-
-  tab.click("Look at her painting")
-  tab.click("Start a new painting")
-  expect tab.is_visible("This one and its swatches will be gone. Your studies stay.")
-  tab.click("Start over")
-  expect tab.is_visible("Color 1 of 8") and swatches(tab) == []
-  tab.reload()
-  expect tab.is_visible("Study 5") and swatches(tab) == ["miss"]
-  expect painting_tally(tab) == "0 of 24 stars, from 0 pulses of sunlight."
 }

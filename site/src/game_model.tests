@@ -3,7 +3,7 @@
 // and otherwise the latest.
 import json
 import random
-import test_tabs { BrowserTab, becomes_true, css }
+import test_tabs { BrowserTab, css }
 import ./helpers { launch, let_it_land, open_game, paint, store_book }
 import ./rules/aim { Aim, Tilt }
 import ./rules/sketchbook { Sketchbook }

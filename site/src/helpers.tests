@@ -65,6 +65,9 @@ pub fn start_over(tab: BrowserTab) {
 
 // What the page shows.
 
+pub const no_such_study = "There's no such study."
+pub const bare_painting = "0 of 24 stars, from 0 pulses of sunlight."
+
 // This is "" if there's no such element.
 fn only_text(tab: BrowserTab, selector: Str) -> Text {
   match tab.texts(css(selector)) {
@@ -136,6 +139,13 @@ pub const old_area = TabStorageArea.local
 
 pub fn stored_save(tab: BrowserTab) -> Text? { tab.stored(save_area, save_key) }
 pub fn saved_text(tab: BrowserTab) -> Text { stored_save(tab) else panic("no save") }
+
+// The round and the aim of each attempt in the browser's storage.
+pub fn saved_attempts(tab: BrowserTab) -> List<(Text, Int, Int)> {
+  text = stored_save(tab) else return []
+  kept = json.try_decode<Sketchbook>(text) else panic("the sketchbook can't be read")
+  kept.attempts.map(it => ("{it.subject}", it.aim.sun, it.aim.tilt))
+}
 
 // The page takes this for another tab's write, unless it isn't heard.
 pub fn store_save(

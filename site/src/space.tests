@@ -1,4 +1,4 @@
-import test_tabs { BrowserTab, becomes_true, css, role, wait }
+import test_tabs { BrowserTab, css, role, wait }
 import ./helpers { is_flying, let_it_land, open_game, readings, swatches }
 
 with test_tabs

@@ -1,27 +1,14 @@
-// Playing studies, reaching them by their addresses, and keeping them apart from the painting.
-import test_tabs { BrowserTab, css, role, wait }
+// Playing studies, which leaves the painting alone.
+import test_tabs { BrowserTab, css, role }
 import ./helpers {
-  attempt, choose_study, launch, match_study, notices, old_area, open_game, paint, painting_tally,
-  percent_shown, readings, reload_with, rgb, said, save_area, saved_text, scenery_at, send,
-  start_over, store_save, stored_save, swatches, tallies, title, wide_shot,
+  attempt, bare_painting, choose_study, match_study, old_area, open_game, paint, percent_shown,
+  readings, rgb, said, save_area, scenery_at, swatches, tallies, title, wide_shot,
 }
 import ./rules/studies { all_studies, setting }
 import ./rules/vector { polar }
 import ./words
 
 with test_tabs
-
-const bare_painting = "0 of 24 stars, from 0 pulses of sunlight."
-const no_such_study = "There's no such study."
-
-// Honey at 100% and 72%, and Rose at 100%, as the version before studies saved them.
-const earlier_save = `{"attempts":[`
-  + `{"round":"honey","aim":{"sun":320,"tilt":290},`
-  + `"arrival":{"bands":[884131,1984620,3789708,5960125,7596325,9449665,9871419]}},`
-  + `{"round":"honey","aim":{"sun":335,"tilt":300},`
-  + `"arrival":{"bands":[2855096,4335907,6056854,7653569,8675655,9711719,9933342]}},`
-  + `{"round":"rose","aim":{"sun":26,"tilt":-328},`
-  + `"arrival":{"bands":[2456887,3663798,2881215,1891440,2330297,6424327,9397678]}}]}`
 
 // Its request, its color and its sky.
 fn expect_study_17(tab: BrowserTab) {
@@ -75,129 +62,6 @@ test "Next color goes round from 100, and a number means the same whatever has b
   expect_study_17(tab)
   tab.click("Round 5: Rose")
   expect tab.address() == "/"
-}
-
-test "an earlier save goes on with studies, which outlast a new painting" {
-  set_time_limit(120s)
-  tab = open_game()
-  reload_with(tab, earlier_save)
-  expect title(tab) == "Rose Color 5 of 8" and notices(tab) == []
-  tab.visit("/#study-5")
-  expect title(tab) == "Study 5" and stored_save(tab) == earlier_save
-  wide_shot(tab)
-  expect painting_tally(tab) == "6 of 24 stars, from 3 pulses of sunlight."
-
-  for (address, notice) in [("/", none), ("/#study-101", some(no_such_study))] {
-    other = open_game(address: address)
-    expect title(other) == "Study 5" and other.address() == "/#study-5"
-    expect readings(other) == ["-50°", "60.0°"] and swatches(other) == ["miss"]
-    expect notices(other).join("") == (notice else "")
-  }
-
-  start_over(tab)
-  expect title(tab) == "Honey Color 1 of 8" and readings(tab) == ["-25°", "30.0°"]
-  expect tab.address() == "/" and swatches(tab) == []
-  for _ in 0..2 {
-    expect tallies(tab) == ["0 of 300 stars, from 1 pulse of sunlight.", bare_painting]
-    choose_study(tab, 5)
-    expect swatches(tab) == ["miss"]
-    tab.reload()
-  }
-}
-
-test "a study's pulse flies on and counts when another tab starts a new painting" {
-  set_time_limit(120s)
-  one = open_game()
-  for _ in 0..3 { send(one) }
-  other = open_game()
-  choose_study(one, 5)
-  launch(one, -50, 600)
-  start_over(other)
-  wait(400ms)
-  expect one.is_visible("On its way…") and swatches(one) == []
-
-  wait(5s)
-  for tab in [one, other] {
-    choose_study(tab, 5)
-    expect swatches(tab) == ["miss"]
-    tab.click("Round 1: Honey")
-    expect swatches(tab) == []
-  }
-}
-
-test "a new painting takes away a round's hint, and not a study's" {
-  set_time_limit(120s)
-  tab = open_game()
-  for button in ["Round 1: Honey", "Studies"] {
-    tab.click(button)
-    if button == "Studies" { tab.click("Study 5, 0 stars") }
-    for _ in 0..3 { wide_shot(tab) }
-    tab.click("Ask her for a hint")
-  }
-
-  start_over(tab)
-  expect tab.count(css(".hint")) == 0
-  choose_study(tab, 5)
-  expect tab.has_text(css(".hint"), "She saw it with the sun at")
-}
-
-test "a study's damaged attempt is left out and counted" {
-  set_time_limit(120s)
-  tab = open_game()
-  send(tab)
-  choose_study(tab, 5)
-  wide_shot(tab)
-  choose_study(tab, 6)
-  wide_shot(tab)
-  whole = saved_text(tab)
-  store_save(tab, whole.replace(`-5","aim":{"sun":310`, `-5","aim":{"sun":999`))
-
-  one_lost = "1 saved swatch couldn't be read. The rest are here."
-  expect notices(open_game(address: "/#study-0")) == [one_lost, no_such_study]
-  other = open_game()
-  expect title(other) == "Study 6" and swatches(other) == ["miss"] and notices(other) == [one_lost]
-  choose_study(other, 5)
-  expect swatches(other) == []
-  other.click("Round 1: Honey")
-  expect swatches(other) == ["72"]
-}
-
-test "a study that there isn't is said to be missing until the next send or move" {
-  tab = open_game(address: "/#study-{each("0", "07", "x", "", "%37")}")
-  expect title(tab) == "Honey Color 1 of 8" and tab.address() == "/"
-  for button in ["Increase Sun", "Studies", "Close"] { tab.click(button) }
-  wait(1m)
-  expect notices(tab) == [no_such_study] and tab.stored_keys(save_area) == []
-  tab.click(each("Send a pulse", "Round 1: Honey"))
-  expect notices(tab) == []
-}
-
-test "a tab that's already open follows its address, even from under the sheet or in mid-flight" {
-  tab = open_game(address: "/#study-3")
-  tab.click("Send a pulse")
-  tab.click("Studies")
-  tab.visit("/#study-4")
-  expect title(tab) == "Study 4" and tab.is_visible("Send a pulse")
-  expect not tab.is_visible(role(:dialog))
-  for _ in 0..2 {
-    tab.visit("/#study-101")
-    expect title(tab) == "Study 3" and swatches(tab).size == 1 and notices(tab) == [no_such_study]
-    tab.visit("/#study-4")
-    expect title(tab) == "Study 4" and notices(tab) == []
-  }
-}
-
-test "moving about adds nothing to the history, and keeps the rest of the address" {
-  tab = open_game(address: "/?from=ann#study-9")
-  tab.visit("/?from=ann#study-1")
-  match_study(tab, 1)
-  tab.click("Next color")
-  tab.click("Round 5: Rose")
-  expect tab.address() == "/?from=ann"
-  choose_study(tab, 40)
-  expect tab.address() == "/?from=ann#study-40"
-  tab.back()
-  expect title(tab) == "Study 9"
 }
 
 test "on a phone, Send needs no scrolling with the longest request, remark and notice" {

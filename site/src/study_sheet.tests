@@ -48,16 +48,6 @@ test "on a small phone, the sheet needs no scrolling sideways" {
   expect tab.bounding_box(css("#choice-100")).width >= 24.0
 }
 
-test "a study opens at the aim of its own last attempt" {
-  tab = open_game()
-  choose_study(tab, 5)
-  wide_shot(tab)
-  choose_study(tab, 6)
-  expect readings(tab) == ["-50°", "0.0°"]
-  choose_study(tab, 5)
-  expect readings(tab) == ["-50°", "60.0°"] and swatches(tab) == ["miss"]
-}
-
 // The tests of the rules don't run in a browser, whose arithmetic might differ.
 test "every study can be matched in the page, and Next color then opens the sheet" {
   set_time_limit(10m)

@@ -1,6 +1,6 @@
 import json
 import random
-import test_tabs { BrowserTab, css }
+import test_tabs { css }
 import ./helpers { attempt, open_game, percent_shown, said, store_save }
 import ./rules/aim { Aim, SunBearing, Tilt }
 import ./rules/flight { fly }
