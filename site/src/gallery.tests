@@ -1,5 +1,5 @@
 import test_tabs { css, role }
-import ./helpers { attempt, open_game, paint, painted, said, swatches }
+import ./helpers { attempt, open_game, paint, painted, said, start_over, swatches }
 import ./rules/rounds { Round, solution }
 
 with test_tabs
@@ -62,4 +62,21 @@ test "starting over asks first, and then erases the painting and its swatches" {
   tab.reload()
   tab.click("Round 5: Rose")
   expect swatches(tab) == []
+}
+
+test "of two swatches that tie, the earlier goes into the painting" {
+  set_time_limit(120s)
+  tab = open_game()
+  attempt(tab, -35, 300)
+  attempt(tab, -50, 310)
+  expect swatches(tab) == ["86", "86"]
+  for _ in 0..2 {
+    expect paint(tab, "arrived") == "#f5be61ff" and painted(tab, "sun") == "#f8d793ff"
+    tab.reload()
+  }
+
+  start_over(tab)
+  attempt(tab, -50, 310)
+  attempt(tab, -35, 300)
+  expect swatches(tab) == ["86", "86"] and painted(tab, "sun") == "#f5be61ff"
 }

@@ -1,5 +1,5 @@
 // Where the page opens, and how it and its address follow each other.
-import test_tabs { role, wait }
+import test_tabs { css, role, wait }
 import ./helpers {
   attempt, choose_study, match_study, no_such_study, notices, open_game, paint, readings, save_area,
   swatches, title, wide_shot,
@@ -65,4 +65,22 @@ test "moving about adds nothing to the history, and keeps the rest of the addres
   expect tab.address() == "/?from=ann#study-40"
   tab.back()
   expect title(tab) == "Study 9"
+}
+
+test "an address with no study leaves a round alone, and leads from a study to the last attempt" {
+  tab = open_game()
+  tab.click("Round 5: Rose")
+  attempt(tab, 26, -328)
+  tab.click("Round 3: Ochre")
+  tab.visit("/#rose")
+  expect title(tab) == "Ochre Color 3 of 8" and readings(tab) == ["-50°", "0.0°"]
+
+  tab.visit("/#study-28")
+  expect title(tab) == "Study 28"
+  expect tab.texts(css(".request"))
+    == ["I saw this one in light that had sifted through dust and crossed ozone."]
+
+  tab.visit("/#top")
+  expect title(tab) == "Rose Color 5 of 8" and readings(tab) == ["26°", "-32.8°"]
+  expect notices(tab) == [] and tab.address() == "/#top"
 }

@@ -1,6 +1,7 @@
 import test_tabs { BrowserTab, open_blank_tab, role, wait }
 import ./helpers {
-  aim_with_sliders, attempt, beam_at, open_game, point_at, readings, rgb, scenery_at,
+  aim_with_sliders, attempt, beam_at, choose_study, is_flying, open_game, point_at, readings, rgb,
+  scenery_at, start_over, wide_shot,
 }
 import ./rules/vector { Vector, polar }
 
@@ -113,4 +114,33 @@ test "on a small phone, Sound and How to play can be tapped with the sun nearby"
   expect tab.is_visible(role(:dialog))
   tab.tap("Got it")
   expect readings(tab) == ["34°", "0.0°"]
+}
+
+// The words are 12° behind the sun and 28 inside its orbit, where nothing else is so bright.
+fn says_drag_me(tab: BrowserTab, sun: F64) -> Bool {
+  middle = polar(sun - 12.0, 412.0)
+  var inked = 0
+  for across in -20..20 {
+    color = scenery_at(tab, middle + Vector { x: F64(across) })
+    if color.a > 200 and color.r > 200 { inked += 1 }
+  }
+
+  inked >= 3
+}
+
+test "the sun says \"drag me\" while no round or study has an attempt" {
+  set_time_limit(120s)
+  tab = open_game()
+  expect says_drag_me(tab, -25.0)
+  aim_with_sliders(tab, -90, 0)
+  expect says_drag_me(tab, -90.0) and not says_drag_me(tab, -25.0)
+  tab.click("Send a pulse")
+  expect not says_drag_me(tab, -90.0) and is_flying(tab)
+  start_over(tab)
+  expect says_drag_me(tab, -25.0)
+
+  choose_study(tab, 5)
+  wide_shot(tab)
+  start_over(tab)
+  expect readings(tab) == ["-25°", "30.0°"] and not says_drag_me(tab, -25.0)
 }

@@ -40,6 +40,20 @@ test "the keys choose a study, and neither aim nor send while they do" {
   expect tab.is_focused("Study 23, 0 stars")
 }
 
+test "the arrow keys go on from one row to the next, and stop at the sheet's end" {
+  tab = open_game(address: "/#study-10")
+  tab.click("Studies")
+  for (key, presses, reached) in [
+    ("right", 1, 11), ("left", 1, 10), ("down", 9, 100), ("down", 1, 100), ("right", 1, 100),
+    ("left", 1, 99), ("down", 1, 99),
+  ] {
+    for _ in 0..presses { tab.press(key) }
+    expect tab.is_focused("Study {reached}, 0 stars")
+  }
+
+  expect title(tab) == "Study 10" and readings(tab) == ["-50°", "0.0°"]
+}
+
 test "on a small phone, the sheet needs no scrolling sideways" {
   tab = open_game()
   tab.resize(320, 568)

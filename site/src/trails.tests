@@ -1,6 +1,6 @@
 // The trails that pulses leave in the sky.
 import test_tabs { wait }
-import ./helpers { attempt, beam_at, is_flying, launch, open_game, rgb, scenery_at }
+import ./helpers { attempt, beam_at, is_flying, launch, open_game, rgb, scenery_at, swatches }
 import ./rules/vector { Vector }
 
 with test_tabs
@@ -50,4 +50,14 @@ test "an earlier attempt leaves a thread in the sky" {
   attempt(tab, 90, 0)
   attempt(tab, -90, 0)
   expect scenery_at(tab, in_space).a > 40
+}
+
+test "only the last four attempts leave threads, though every one keeps its swatch" {
+  tab = open_game()
+  attempt(tab, 90, 0)
+  for _ in 0..3 { attempt(tab, -90, 0) }
+  expect scenery_at(tab, on_axis(400.0)).a > 40
+  attempt(tab, -90, 0)
+  expect scenery_at(tab, on_axis(400.0)).a == 0
+  expect swatches(tab) == ["miss", "miss", "miss", "miss", "miss"]
 }

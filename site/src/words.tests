@@ -1,7 +1,7 @@
 import json
 import random
 import test_tabs { css }
-import ./helpers { attempt, open_game, percent_shown, said, store_save }
+import ./helpers { attempt, choose_study, open_game, paint, percent_shown, said, store_save }
 import ./rules/aim { Aim, SunBearing, Tilt }
 import ./rules/flight { fly }
 import ./rules/light { Haze, Light, Strength, full, white }
@@ -52,6 +52,18 @@ test "she names something that would help, and not what's already about right" {
   tab.click("Round 5: Rose")
   attempt(tab, -131, 365)
   expect said(tab) == "Not pink enough. It wants more ozone."
+}
+
+test "she says when there's too much ozone, or a bounce that hers didn't have" {
+  tab = open_game()
+  tab.click("Round 5: Rose")
+  attempt(tab, 45, -380)
+  expect paint(tab, "arrived") == "#d96c7eff" and percent_shown(tab) == "75%"
+  expect said(tab) == "Too pink. It wants less ozone."
+  choose_study(tab, 9)
+  attempt(tab, -105, 360)
+  expect paint(tab, "arrived") == "#9a7212ff" and percent_shown(tab) == "40%"
+  expect said(tab) == "Too green. It wants to stay off the water."
 }
 
 // Few aims are her own, so each light is tried at that one too.
