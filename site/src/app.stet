@@ -16,6 +16,8 @@ import ./rules/subject { Subject }
 import ./space
 import ./spectrum { Spectrum }
 import ./stage { Stage }
+import ./state/playback
+import ./state/saved
 import ./study_sheet { StudiesButton, StudySheet }
 
 // Starting over needs a yes from the player. Sending is the only other thing that saves, and it
@@ -23,12 +25,12 @@ import ./study_sheet { StudiesButton, StudySheet }
 // pulse that's in the air.
 claim before game.start_over() { dialog.confirm returned true }
 claim never uses Sketchbook.only_studies except [game.start_over]
-claim never uses Sketchbook.new except [game.saved_earlier]
+claim never uses Sketchbook.new except [saved.old_area]
 claim never uses Sketchbook.as_of except [Launch.hidden_from]
 
 // Attempts are left out only as a save is read.
 claim never uses Sketchbook.salvaged except [save.read]
-claim never uses save.read except [game.saved, game.saved_earlier]
+claim never uses save.read except [saved.slot, saved.old_area]
 
 // Only starting over and sending a pulse can write to the browser's storage, by any route.
 claim never uses Storage except [
@@ -39,7 +41,7 @@ claim never uses Storage except [
 ]
 
 // No pulse is played back unless it was recorded, and only the Send button or a key records one.
-claim before game.play_back(_) { Sketchbook.record returned _ }
+claim before playback.play() { Sketchbook.record returned _ }
 claim never uses Sketchbook.record except [game.save_and_launch]
 claim never uses game.save_and_launch except [game.send_or_hurry]
 claim never uses game.send_or_hurry except [controls.SendButton, press_key]

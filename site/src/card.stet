@@ -2,6 +2,7 @@
 import colors { Color }
 import ./game
 import ./rules/judge { Swatch, scores_for_stars, stars_for }
+import ./state/playback
 import ./words
 
 // The outline of one downward stroke of a wide brush, and the lines that its bristles leave.
@@ -23,7 +24,7 @@ pub view Comparison() {
         <div class="blank">"Nothing yet"</div>
       }
       <figcaption>
-        if game.is_flying { "On its way…" } else { "Your light" }
+        if playback.is_flying { "On its way…" } else { "Your light" }
       </figcaption>
     </figure>
   </section>
@@ -32,7 +33,7 @@ pub view Comparison() {
 // A pulse's stroke is whole from the moment of sending, and stays so as it lands. Only one that's
 // brought back later is brushed on.
 view YourStroke(color: Color) {
-  var is_brought_back = not game.is_flying
+  var is_brought_back = not playback.is_flying
 
   <Stroke class="arrived" class.brushed={@is_brought_back} color={color}/>
 }
@@ -51,7 +52,7 @@ pub view Request() {
 pub view Verdict() {
   <div class="verdict">
     // The counting stands outside the status, so that a screen reader hears none of it.
-    if game.is_flying and game.card_swatch is some(swatch) {
+    if playback.is_flying and game.card_swatch is some(swatch) {
       <p class="score" aria-hidden="true"><strong>"{swatch.score}%"</strong></p>
     }
     <div class="judgment" role="status">

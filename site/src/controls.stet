@@ -5,6 +5,7 @@ import ./gallery { Onward }
 import ./game
 import ./rules/aim { Aim, Tilt, max_tilt }
 import ./space
+import ./state/playback
 
 pub type Order = send | sun(i16) | tilt(i16)
 
@@ -70,7 +71,7 @@ pub view Controls() {
 
 view SendButton() {
   <button class="primary send" disabled={not game.can_save} on.click={game.send_or_hurry()}>
-    if game.is_flying {
+    if playback.is_flying {
       <Icon name={icons.fast_forward}/>"Hurry it along"
     } else {
       <Icon name={icons.sun}/>"Send a pulse"

@@ -1,7 +1,6 @@
 // The state of play, and everything that the player can do to it.
 import browser
 import router
-import storage
 import ./paint/beam { afterglow }
 import ./rules/aim { Aim }
 import ./rules/flight { fly }
@@ -12,24 +11,12 @@ import ./rules/progress
 import ./rules/save
 import ./rules/sketchbook { Attempt, Sketchbook }
 import ./rules/subject { Subject }
+import ./state/playback
+import ./state/saved
 
-const steps_a_second = 85.0
-const hurried_pace = 6.0
 const old_trails_shown = 4
 const attempts_before_hint = 3
 const first_round = Subject.round(:honey)
-
-// Earlier versions of the page saved here. It's only read, until there's a save in the new place.
-live saved_earlier = storage.slot("sketchbook", Sketchbook(), from_text: save.read)
-
-live saved = storage.slot(
-  "sketchbook",
-  @saved_earlier.value,
-  from_text: save.read,
-  to_text: save.write,
-  area: :unsent,
-  on.outside_change: forget_if_erased(),
-)
 
 // After a kill, the page first reads an older save. The latest is put back a moment later, over
 // anything that's been saved meanwhile. This is true once that can't happen any more.
@@ -40,7 +27,7 @@ live link = Link.from_fragment(router.url.cut('#').1 else "")
 
 // The page opens at the study in its address, or else where the player left off.
 pub var subject = linked_subject(@link)
-pub var aim = latest_aim(@saved.value, @subject)
+pub var aim = latest_aim(saved.book, @subject)
 
 // The address that the page was opened by, to follow again once the latest save is back. It's none
 // if the page is to stay where it is.
@@ -49,25 +36,17 @@ var opening_link: Link? = @link
 // Whether the address named a study that there isn't, since the last send or move.
 pub var is_link_broken = false
 
-var launch: Launch? = none
 var hinted = Set<Subject>()
 
 // The subject's attempts up to the one to show. If there are none, the latest is shown. A position
 // wouldn't do, since it means some other attempt once another tab has started over.
 var up_to_chosen = List<Attempt>()
 
-// How far along the trail the playback is. At rest it's far past the end.
-const at_rest = 1e6
-pub var step = at_rest
-
-pub live is_flying = @launch is not none
-pub live light_in_flight = @launch.map(it => it.flight.light_at(@step))
-
 // The sketchbook as the player may see it, which leaves out a pulse that hasn't landed.
-pub live book = if @launch is some(launch) {
-  launch.hidden_from(@saved.value)
+pub live book = if playback.launch is some(launch) {
+  launch.hidden_from(saved.book)
 } else {
-  @saved.value
+  saved.book
 }
 
 pub live attempts = @book.attempts_at(@subject)
@@ -80,19 +59,23 @@ pub live card_index = if @up_to_chosen.is_empty() {
 }
 
 // The attempt that she has judged. There's none while a pulse is in the air.
-pub live inspected_index: Int? = if @is_flying or @attempts.is_empty() { none } else { @card_index }
+pub live inspected_index: Int? = if playback.is_flying or @attempts.is_empty() {
+  none
+} else {
+  @card_index
+}
 
 pub live inspected = @attempts.get(try @inspected_index)
 
 // What's beside her color. A pulse in the air is shown as it would be judged if it arrived now.
-pub live card_swatch = if @light_in_flight is some(light) {
+pub live card_swatch = if playback.light is some(light) {
   some(judge(light, @subject.target()))
 } else {
   @inspected?.swatch()
 }
 
 // The flight whose trail is in the sky.
-pub live trail = if @launch is some(launch) {
+pub live trail = if playback.launch is some(launch) {
   some(launch.flight)
 } else {
   @inspected.map(attempt => fly(@subject.world(), attempt.aim))
@@ -101,9 +84,6 @@ pub live trail = if @launch is some(launch) {
 pub live old_trails = @attempts[max(@attempts.size - old_trails_shown, 0)..].map(
   attempt => fly(@subject.world(), attempt.aim)
 )
-
-pub live is_new = @saved.value.attempts.is_empty()
-pub live lost = @saved.value.lost
 
 // A hint gives away where the sun stands in this aim, and leaves its tilt to be found.
 pub live hint = if @hinted.has(@subject) { some(@subject.solution()) } else { none }
@@ -116,7 +96,7 @@ pub live prospect = fly(@subject.world(), @aim)
 
 fn linked_subject(address: Link) -> Subject {
   if address is :study(study) { return :study(study) }
-  @saved.value.attempts.last()?.subject else first_round
+  saved.book.attempts.last()?.subject else first_round
 }
 
 fn latest_aim(book: Sketchbook, subject: Subject) -> Aim {
@@ -132,7 +112,7 @@ task finish_opening {
   other_tabs?.close()
   @can_save = true
   move_to(linked_subject(@opening_link else return))
-  @aim = latest_aim(@saved.value, @subject)
+  @aim = latest_aim(saved.book, @subject)
 }
 
 fn stay_put() { @opening_link = none }
@@ -180,7 +160,7 @@ fn move_to(next: Subject) {
   if next != @subject {
     forget_chosen()
     @subject = next
-    @aim = latest_aim(@saved.value, next)
+    @aim = latest_aim(saved.book, next)
   }
 
   show_in_address()
@@ -190,25 +170,27 @@ pub fn start_over() {
   proved require @can_save
 
   forget_chosen()
-  @saved.change((edit newest) => newest = newest.only_studies())
+  saved.erase_rounds()
   open(first_round)
   @aim = first_round.opening_aim()
   @hinted.retain(it => it is :study(_))
 }
 
 // A pulse in the air is always the chosen attempt, so it goes too.
-fn forget_if_erased() {
-  if not @saved.value.attempts_at(@subject).starts_with(@up_to_chosen) { forget_chosen() }
+task forget_if_erased {
+  restart on saved.outside_changes
+
+  if not saved.book.attempts_at(@subject).starts_with(@up_to_chosen) { forget_chosen() }
 }
 
 fn forget_chosen() {
-  land()
+  playback.cut_short()
   @up_to_chosen.clear()
 }
 
 // Shows an earlier attempt again, and aims as it was aimed.
 pub fn revisit(index: Int) {
-  land()
+  playback.cut_short()
   set_aim(@attempts[index].aim)
   @up_to_chosen = @attempts[..=index]
 }
@@ -224,71 +206,33 @@ pub fn nudge(sun: i16 = 0, tilt: i16 = 0) { set_aim(@aim.nudged(sun: sun, tilt: 
 
 // Only one pulse flies at a time, so asking for another hurries the one that's in the air.
 pub fn send_or_hurry() {
-  claim not old @can_save or old @launch is not none or save_and_launch called
+  claim not old @can_save or old playback.launch is not none or save_and_launch called
 
   if not @can_save { return }
-  if edit @launch is some(launch) { launch.is_hurried = true } else { send() }
+  if playback.launch is none { send() } else { playback.hurry() }
 }
 
 fn send() {
-  proved require @can_save and @launch is none
+  proved require @can_save and playback.launch is none
 
-  last_step = save_and_launch()
+  save_and_launch()
 
   // The card will show this attempt, even if another tab adds a later one before it lands.
-  @up_to_chosen = @saved.value.attempts_at(@subject)
+  @up_to_chosen = saved.book.attempts_at(@subject)
   @is_link_broken = false
-  @step = 0.0
-  play_back(F64(last_step))
+  playback.play()
   tell_other_tabs()
 }
 
-// Returns the flight's last step.
-fn save_and_launch() -> Size {
+// This stands apart because a proof can't tell what's in the air once the playback has begun.
+fn save_and_launch() {
   proved require @can_save
 
   // This needs an empty sky and leaves a pulse in it, so it can't be called twice for one pulse.
-  proved require @launch is none
-  claim @launch is some(sent) and identical(sent.flight, fly(old @subject.world(), old @aim))
+  proved require playback.launch is none
+  claim playback.launch is some(sent)
+    and identical(sent.flight, fly(old @subject.world(), old @aim))
   claim Sketchbook.record(_, old @subject, old @aim) returned _
 
-  (sent_in, sent_at) = (@subject, @aim)
-  sent = @saved.change((edit newest) => {
-    // This runs again, on the other tab's sketchbook, if one saves meanwhile. Just one run is kept.
-    claim Sketchbook.record.calls.size == 1
-
-    // It never makes an empty or a shortened sketchbook, to save in place of the newest.
-    claim Sketchbook.new never called and Sketchbook.as_of never called
-    claim Sketchbook.only_studies never called
-
-    Launch(edit newest, sent_in, sent_at)
-  })
-
-  @launch = sent
-  sent.flight.path.size - 1
-}
-
-action play_back(last_step: F64) {
-  restart if running
-
-  var last_frame = await Window.next_frame()
-  while @step < last_step + afterglow {
-    now = await Window.next_frame()
-
-    // A hidden tab gets no frames, so a long gap counts as a short one.
-    seconds = min(now - last_frame, 250.0) / 1000.0
-    last_frame = now
-    pace = if @launch?.is_hurried == true { hurried_pace } else { 1.0 }
-    @step += seconds * steps_a_second * pace
-    if @step >= last_step { @launch = none }
-  }
-
-  @step = at_rest
-}
-
-// Ends the playback at once.
-fn land() {
-  play_back.stop()
-  @launch = none
-  @step = at_rest
+  playback.put_in_air(saved.record(@subject, @aim))
 }

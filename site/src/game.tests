@@ -1,6 +1,6 @@
 // Sending a pulse, and what can happen before it lands.
 import test_tabs { wait }
-import ./helpers { aim_with_sliders, launch, open_game, swatches }
+import ./helpers { aim_with_sliders, is_flying, launch, open_game, readings, swatches }
 
 with test_tabs
 
@@ -10,6 +10,14 @@ test "pressing the button again and again during a flight adds only one swatch" 
   tab.click("Hurry it along")
   wait(5s)
   expect swatches(tab).size == 1
+}
+
+test "choosing the color that's already open leaves its pulse in the air, and the aim as it is" {
+  tab = open_game()
+  launch(tab, -40, 290)
+  tab.click("Increase Sun")
+  tab.click("Round 1: Honey")
+  expect is_flying(tab) and readings(tab) == ["-39°", "29.0°"]
 }
 
 test "aiming elsewhere during a flight doesn't change what arrives" {

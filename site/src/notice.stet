@@ -1,16 +1,17 @@
 // Tells the player when the page is without something that they had saved, or had asked for.
 import browser
 import ./game
+import ./state/saved
 
 pub view Notices() {
-  if game.lost == 0 and not game.is_link_broken { return }
+  if saved.lost == 0 and not game.is_link_broken { return }
   <div id="notice-strip" class="notice-strip">
-    if game.lost > 0 {
+    if saved.lost > 0 {
       <Alert>
-        if game.is_new {
+        if saved.is_empty {
           "Your saved swatches couldn't be read, so this painting starts afresh."
         } else {
-          "{game.lost.with_noun("saved swatch", "saved swatches")} couldn't be read. "
+          "{saved.lost.with_noun("saved swatch", "saved swatches")} couldn't be read. "
           "The rest are here."
         }
       </Alert>

@@ -1,8 +1,8 @@
 // A pulse sounds as a chord with a note for each band, so its high notes fade as its blues do.
 import browser
 import icons { Icon }
-import ./game
 import ./rules/light { Band, Light, full, white }
+import ./state/playback
 
 const loudest_note = 0.03
 
@@ -51,9 +51,9 @@ fn Organ.play(self, light: Light) {
 
 task follow_pulse {
   run while @is_on
-  restart on game.step
+  restart on playback.step
 
-  if @organ is some(organ) and game.light_in_flight is some(light) { organ.play(light) }
+  if @organ is some(organ) and playback.light is some(light) { organ.play(light) }
 }
 
 fn toggle() {

@@ -2,9 +2,10 @@
 import ./game
 import ./paint/beam { band_color }
 import ./rules/light { Band, Light, darkness, full, white }
+import ./state/playback
 
 // A pulse in the air, or else what arrived, or else the sunlight that's waiting to be sent.
-live shown = if game.light_in_flight is some(light) {
+live shown = if playback.light is some(light) {
   light
 } else if game.inspected is some(attempt) {
   attempt.arrival else darkness

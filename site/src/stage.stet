@@ -8,6 +8,8 @@ import ./paint/labels { label_on_orbit }
 import ./paint/pen { caption, fresh_pen }
 import ./paint/scenery { draw_scenery }
 import ./rules/aim { Aim }
+import ./state/playback
+import ./state/saved
 
 // A press this many pixels from the sun's center still picks it up.
 const sun_grip = 40.0
@@ -99,13 +101,13 @@ view Scenery() {
       game.aim.sun,
       game.old_trails,
       game.hint,
-      game.is_new
+      saved.is_empty
 
     pen = fresh_pen(@canvas else return, @camera) else return
     draw_scenery(pen, @camera, game.subject, F64(game.aim.sun))
     for flight in game.old_trails { guides.draw_old_trail(pen, flight) }
     if game.hint is some(hint) { guides.draw_hint(pen, @camera, hint.origin()) }
-    if game.is_new {
+    if saved.is_empty {
       caption(pen, @camera, label_on_orbit("drag me", game.aim.origin()))
     }
   }
@@ -118,14 +120,14 @@ view Light() {
   var canvas: HTMLCanvasElement? = none
 
   task repaint {
-    restart on @canvas, @camera, @wipes, game.subject, game.aim, game.step, game.inspected
+    restart on @canvas, @camera, @wipes, game.subject, game.aim, playback.step, game.inspected
 
     pen = fresh_pen(@canvas else return, @camera) else return
-    if game.trail is some(flight) { beam.draw_flight(pen, flight, game.step) }
+    if game.trail is some(flight) { beam.draw_flight(pen, flight, playback.step) }
 
     // The dots would only hide the color of a trail that shows the same aim.
     is_new_aim = game.inspected?.aim != game.aim
-    if is_new_aim and not game.is_flying { guides.draw_guide(pen, game.prospect) }
+    if is_new_aim and not playback.is_flying { guides.draw_guide(pen, game.prospect) }
   }
 
   <canvas class="beam" on.mount={@canvas = element}></canvas>
