@@ -16,6 +16,7 @@ import ./rules/subject { Subject }
 import ./space
 import ./spectrum { Spectrum }
 import ./stage { Stage }
+import ./state/here
 import ./state/playback
 import ./state/saved
 import ./study_sheet { StudiesButton, StudySheet }
@@ -63,8 +64,8 @@ view Page() {
         <StudiesButton on.open={study_sheet.open()}/>
       </div>
       <h2 class="round-title">
-        {game.subject.title()}
-        if game.subject is :round(round) {
+        {here.subject.title()}
+        if here.subject is :round(round) {
           <small>"Color {round.number()} of {Round.all.size}"</small>
         }
       </h2>
@@ -90,8 +91,8 @@ view RoundPicker() {
         class="plain"
         aria-label="Round {round.number()}: {round.title}"
         data-tip="{round.title}, {stars.with_noun("star", "stars")}"
-        aria-current={if subject == game.subject { "step" } else { "false" }}
-        on.click={game.open(subject)}
+        aria-current={if subject == here.subject { "step" } else { "false" }}
+        on.click={here.go(:choice(subject))}
       >
         <span class="dab" style.background-color="{subject.target()}"></span>
         <Stars count={stars}/>

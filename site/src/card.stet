@@ -2,6 +2,7 @@
 import colors { Color }
 import ./game
 import ./rules/judge { Swatch, scores_for_stars, stars_for }
+import ./state/here
 import ./state/playback
 import ./words
 
@@ -14,7 +15,7 @@ const bristle_lines =
 pub view Comparison() {
   <section class="comparison" aria-label="Comparison">
     <figure>
-      <Stroke class="target" color={game.subject.target()}/>
+      <Stroke class="target" color={here.subject.target()}/>
       <figcaption>"Her color"</figcaption>
     </figure>
     <figure>
@@ -46,7 +47,7 @@ view Stroke(color: Color, ...svg) {
 }
 
 pub view Request() {
-  <p class="request" role="status">{words.request(game.subject)}</p>
+  <p class="request" role="status">{words.request(here.subject)}</p>
 }
 
 pub view Verdict() {
@@ -76,7 +77,7 @@ pub view Stars(count: Int) {
 
 pub view Swatches() {
   <ol class="swatches" aria-label="Attempts">
-    for i, swatch in game.book.swatches(game.subject) key i {
+    for i, swatch in game.book.swatches(here.subject) key i {
       <li>
         <button
           class="plain"

@@ -5,6 +5,8 @@ import ./gallery { Onward }
 import ./game
 import ./rules/aim { Aim, Tilt, max_tilt }
 import ./space
+import ./state/here
+import ./state/opening
 import ./state/playback
 
 pub type Order = send | sun(i16) | tilt(i16)
@@ -38,7 +40,7 @@ pub fn press_key(event: KeyEvent) {
 fn order_for(event: KeyEvent) -> Order? { @listener.press(event, commands) }
 
 fn aim_by_key(sun: i16 = 0, tilt: i16 = 0) {
-  game.nudge(sun: sun, tilt: tilt)
+  here.nudge(sun: sun, tilt: tilt)
   space.give_to_game()
 }
 
@@ -46,21 +48,21 @@ pub view Controls() {
   <section class="controls" aria-label="Aim">
     <Dial
       name="Sun"
-      position={game.aim.sun_from_top()}
+      position={here.aim.sun_from_top()}
       low={-180}
       high={179}
-      reading="{game.aim.sun_from_top()}°"
-      on.nudge={game.nudge(sun: value)}
-      on.slide={game.set_aim(Aim { ..game.aim, sun: value.floor_mod(360) })}
+      reading="{here.aim.sun_from_top()}°"
+      on.nudge={here.nudge(sun: value)}
+      on.slide={here.set_aim(Aim { ..here.aim, sun: value.floor_mod(360) })}
     />
     <Dial
       name="Tilt"
-      position={game.aim.tilt}
+      position={here.aim.tilt}
       low={-max_tilt}
       high={max_tilt}
-      reading="{(F64(game.aim.tilt) / 10.0).to_fixed(1)}°"
-      on.nudge={game.nudge(tilt: value)}
-      on.slide={game.set_aim(Aim { ..game.aim, tilt: Tilt(value) })}
+      reading="{(F64(here.aim.tilt) / 10.0).to_fixed(1)}°"
+      on.nudge={here.nudge(tilt: value)}
+      on.slide={here.set_aim(Aim { ..here.aim, tilt: Tilt(value) })}
     />
     <div class="actions">
       <SendButton/>
@@ -70,7 +72,7 @@ pub view Controls() {
 }
 
 view SendButton() {
-  <button class="primary send" disabled={not game.can_save} on.click={game.send_or_hurry()}>
+  <button class="primary send" disabled={not opening.is_save_back} on.click={game.send_or_hurry()}>
     if playback.is_flying {
       <Icon name={icons.fast_forward}/>"Hurry it along"
     } else {

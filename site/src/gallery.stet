@@ -5,25 +5,27 @@ import ./game
 import ./painting { Brushwork, Painting }
 import ./rules/progress
 import ./rules/rounds { Round }
+import ./state/here
+import ./state/opening
 import ./study_sheet { StudiesButton }
 import ./tall_dialog { TallDialog }
 
 var is_open = false
 
-live next_bare = progress.next_bare(game.book, game.subject)
+live next_bare = progress.next_bare(game.book, here.subject)
 
 // This appears once the round or the study has a star.
 pub view Onward() {
-  if progress.stars(game.book, game.subject) == 0 { return }
+  if progress.stars(game.book, here.subject) == 0 { return }
   <button class="onward" on.click={go_on()}>
-    if @next_bare is none and game.subject is :round(_) { "Unveil it" } else { "Next color" }
+    if @next_bare is none and here.subject is :round(_) { "Unveil it" } else { "Next color" }
     <Icon name={icons.arrow_right}/>
   </button>
 }
 
 fn go_on() {
-  if @next_bare is some(next) { return game.open(next) }
-  match game.subject {
+  if @next_bare is some(next) { return here.go(:choice(next)) }
+  match here.subject {
     :round(_) => @is_open = true
     :study(_) => study_sheet.open()
   }
@@ -75,7 +77,7 @@ action ask_to_start_over() {
     is_destructive: true,
   ) {
     // A proof learns nothing from a wait, so this looks again afterward.
-    while not game.can_save { await until game.can_save }
+    while not opening.is_save_back { await until opening.is_save_back }
     game.start_over()
     @is_open = false
   }

@@ -1,10 +1,10 @@
 // Tells the player when the page is without something that they had saved, or had asked for.
 import browser
-import ./game
+import ./state/here
 import ./state/saved
 
 pub view Notices() {
-  if saved.lost == 0 and not game.is_link_broken { return }
+  if saved.lost == 0 and not here.is_link_broken { return }
   <div id="notice-strip" class="notice-strip">
     if saved.lost > 0 {
       <Alert>
@@ -16,7 +16,7 @@ pub view Notices() {
         }
       </Alert>
     }
-    if game.is_link_broken { <Alert>"There's no such study."</Alert> }
+    if here.is_link_broken { <Alert>"There's no such study."</Alert> }
   </div>
 }
 

@@ -3,6 +3,7 @@ import colors
 import ./game
 import ./rules/progress
 import ./rules/rounds { Round }
+import ./state/here
 
 const bare_canvas = colors.rgb(255, 252, 244)
 
@@ -38,7 +39,7 @@ pub view Painting() {
         <path
           class={shape.name}
           class.bare={color is none}
-          class.wanted={game.subject == :round(shape.round)}
+          class.wanted={here.subject == :round(shape.round)}
           d={shape.outline}
           fill="{color else bare_canvas}"
         />

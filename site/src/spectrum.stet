@@ -2,6 +2,7 @@
 import ./game
 import ./paint/beam { band_color }
 import ./rules/light { Band, Light, darkness, full, white }
+import ./state/here
 import ./state/playback
 
 // A pulse in the air, or else what arrived, or else the sunlight that's waiting to be sent.
@@ -19,7 +20,7 @@ pub view Spectrum() {
   <figure class="spectrum">
     <div class="bands">
       for band in Band.all {
-        (left, wanted) = (percent(@shown, band), percent(game.subject.mixed(), band))
+        (left, wanted) = (percent(@shown, band), percent(here.subject.mixed(), band))
         <div class="band" role="img" aria-label="{band.name}: {left}% left, {wanted}% in hers">
           <div
             class="left"

@@ -8,6 +8,7 @@ import ./paint/labels { label_on_orbit }
 import ./paint/pen { caption, fresh_pen }
 import ./paint/scenery { draw_scenery }
 import ./rules/aim { Aim }
+import ./state/here
 import ./state/playback
 import ./state/saved
 
@@ -38,22 +39,22 @@ fn watch_canvases(element: HTMLElement) {
 }
 
 fn is_on_sun(event: PointerEvent) -> Bool {
-  @camera.to_world(event.x, event.y).distance_to(game.aim.origin()) * @camera.scale() <= sun_grip
+  @camera.to_world(event.x, event.y).distance_to(here.aim.origin()) * @camera.scale() <= sun_grip
 }
 
 fn press(event: PointerEvent) {
   is_second_finger = @drag is some(held) and held.pointer != event.id
   if event.button != 0 or is_second_finger { return }
   handle: Handle = if is_on_sun(event) { :sun } else { :aim }
-  @drag = Drag { pointer: event.id, handle, before: game.aim }
+  @drag = Drag { pointer: event.id, handle, before: here.aim }
   if handle == :aim { move(event) }
 }
 
 fn move(event: PointerEvent) {
   point = @camera.to_world(event.x, event.y)
   match held_by(event)?.handle {
-    some(:sun) => game.set_aim(game.aim.with_sun_near(point))
-    some(:aim) => game.set_aim(game.aim.pointed_at(point))
+    some(:sun) => here.set_aim(here.aim.with_sun_near(point))
+    some(:aim) => here.set_aim(here.aim.pointed_at(point))
     none => @is_over_sun = is_on_sun(event)
   }
 }
@@ -63,7 +64,7 @@ fn release(event: PointerEvent) {
 }
 
 fn cancel(event: PointerEvent) {
-  if held_by(event) is some(held) { game.set_aim(held.before) }
+  if held_by(event) is some(held) { here.set_aim(held.before) }
   release(event)
 }
 
@@ -97,18 +98,18 @@ view Scenery() {
     restart on @canvas,
       @camera,
       @wipes,
-      game.subject,
-      game.aim.sun,
+      here.subject,
+      here.aim.sun,
       game.old_trails,
       game.hint,
       saved.is_empty
 
     pen = fresh_pen(@canvas else return, @camera) else return
-    draw_scenery(pen, @camera, game.subject, F64(game.aim.sun))
+    draw_scenery(pen, @camera, here.subject, F64(here.aim.sun))
     for flight in game.old_trails { guides.draw_old_trail(pen, flight) }
     if game.hint is some(hint) { guides.draw_hint(pen, @camera, hint.origin()) }
     if saved.is_empty {
-      caption(pen, @camera, label_on_orbit("drag me", game.aim.origin()))
+      caption(pen, @camera, label_on_orbit("drag me", here.aim.origin()))
     }
   }
 
@@ -120,13 +121,13 @@ view Light() {
   var canvas: HTMLCanvasElement? = none
 
   task repaint {
-    restart on @canvas, @camera, @wipes, game.subject, game.aim, playback.step, game.inspected
+    restart on @canvas, @camera, @wipes, here.subject, here.aim, playback.step, game.inspected
 
     pen = fresh_pen(@canvas else return, @camera) else return
     if game.trail is some(flight) { beam.draw_flight(pen, flight, playback.step) }
 
     // The dots would only hide the color of a trail that shows the same aim.
-    is_new_aim = game.inspected?.aim != game.aim
+    is_new_aim = game.inspected?.aim != here.aim
     if is_new_aim and not playback.is_flying { guides.draw_guide(pen, game.prospect) }
   }
 

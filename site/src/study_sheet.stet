@@ -5,6 +5,7 @@ import ./game
 import ./rules/progress
 import ./rules/studies { Study, all_studies, study_count }
 import ./rules/subject { Subject }
+import ./state/here
 import ./tall_dialog { TallDialog }
 
 // The style sheet has this number too.
@@ -16,7 +17,7 @@ pub fn open() { @is_open = true }
 
 // The address can open a study too, and the sheet would hide it.
 task close_on_move {
-  restart on game.subject
+  restart on here.subject
 
   @is_open = false
 }
@@ -55,10 +56,10 @@ view Choice(study: Study) {
     id="choice-{study}"
     class="plain"
     aria-label="Study {study}, {@stars.with_noun("star", "stars")}"
-    aria-current={if @subject == game.subject { "step" } else { "false" }}
-    autofocus={if game.subject is :study(current) { study == current } else { study == 1 }}
+    aria-current={if @subject == here.subject { "step" } else { "false" }}
+    autofocus={if here.subject is :study(current) { study == current } else { study == 1 }}
     on.click={
-      game.open(@subject)
+      here.go(:choice(@subject))
       @is_open = false
     }
     on.keydown={move_focus(event, study)}
