@@ -19,6 +19,7 @@ import ./stage { Stage }
 import ./state/here
 import ./state/playback
 import ./state/saved
+import ./state/visible
 import ./study_sheet { StudiesButton, StudySheet }
 
 // Starting over needs a yes from the player. Sending is the only other thing that saves, and it
@@ -86,7 +87,7 @@ view RoundPicker() {
   <nav class="rounds" aria-label="Rounds">
     for round in Round.all {
       subject = Subject.round(round)
-      stars = progress.stars(game.book, subject)
+      stars = progress.stars(visible.book, subject)
       <button
         class="plain"
         aria-label="Round {round.number()}: {round.title}"

@@ -3,7 +3,9 @@ import colors { Color }
 import ./game
 import ./rules/judge { Swatch, scores_for_stars, stars_for }
 import ./state/here
+import ./state/on_card
 import ./state/playback
+import ./state/visible
 import ./words
 
 // The outline of one downward stroke of a wide brush, and the lines that its bristles leave.
@@ -19,8 +21,8 @@ pub view Comparison() {
       <figcaption>"Her color"</figcaption>
     </figure>
     <figure>
-      if game.card_swatch is some(swatch) {
-        <YourStroke key={game.card_index} color={swatch.color}/>
+      if on_card.swatch is some(swatch) {
+        <YourStroke key={on_card.position} color={swatch.color}/>
       } else {
         <div class="blank">"Nothing yet"</div>
       }
@@ -53,11 +55,11 @@ pub view Request() {
 pub view Verdict() {
   <div class="verdict">
     // The counting stands outside the status, so that a screen reader hears none of it.
-    if playback.is_flying and game.card_swatch is some(swatch) {
+    if playback.is_flying and on_card.swatch is some(swatch) {
       <p class="score" aria-hidden="true"><strong>"{swatch.score}%"</strong></p>
     }
     <div class="judgment" role="status">
-      if game.inspected is some(attempt) and game.trail is some(flight) {
+      if on_card.attempt is some(attempt) and on_card.flight is some(flight) {
         swatch = attempt.swatch()
         <p class="score">
           <strong>"{swatch.score}%"</strong>
@@ -77,12 +79,12 @@ pub view Stars(count: Int) {
 
 pub view Swatches() {
   <ol class="swatches" aria-label="Attempts">
-    for i, swatch in game.book.swatches(here.subject) key i {
+    for i, swatch in visible.book.swatches(here.subject) key i {
       <li>
         <button
           class="plain"
           aria-label="Attempt {i + 1}: {describe(swatch)}"
-          aria-pressed={i == game.inspected_index}
+          aria-pressed={i == on_card.position and not playback.is_flying}
           on.click={game.revisit(i)}
         >
           <span class="chip-of-paint" style.background-color="{swatch.color}"></span>

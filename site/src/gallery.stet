@@ -7,16 +7,17 @@ import ./rules/progress
 import ./rules/rounds { Round }
 import ./state/here
 import ./state/opening
+import ./state/visible
 import ./study_sheet { StudiesButton }
 import ./tall_dialog { TallDialog }
 
 var is_open = false
 
-live next_bare = progress.next_bare(game.book, here.subject)
+live next_bare = progress.next_bare(visible.book, here.subject)
 
 // This appears once the round or the study has a star.
 pub view Onward() {
-  if progress.stars(game.book, here.subject) == 0 { return }
+  if progress.stars(visible.book, here.subject) == 0 { return }
   <button class="onward" on.click={go_on()}>
     if @next_bare is none and here.subject is :round(_) { "Unveil it" } else { "Next color" }
     <Icon name={icons.arrow_right}/>
@@ -41,15 +42,15 @@ pub view Gallery() {
 }
 
 view Exhibit() {
-  live is_finished = progress.is_finished(game.book)
+  live is_finished = progress.is_finished(visible.book)
   live title = if @is_finished { "Sunset, in your light" } else { "Sunset, unfinished" }
 
   <TallDialog class="exhibit" aria-label={@title} on.close={@is_open = false}>
     <Painting/>
     <h2>{@title}</h2>
     <p class="tally">
-      "{progress.painting_stars(game.book)} of {Round.all.size * 3} stars, "
-      "from {progress.painting_pulses(game.book).with_noun("pulse", "pulses")} of sunlight."
+      "{progress.painting_stars(visible.book)} of {Round.all.size * 3} stars, "
+      "from {progress.painting_pulses(visible.book).with_noun("pulse", "pulses")} of sunlight."
     </p>
     <footer>
       <button class="ghost" on.click={ask_to_start_over()}>"Start a new painting"</button>

@@ -2,10 +2,10 @@
 import icons { Icon }
 import widgets/shortcuts
 import ./controls { commands }
-import ./game
 import ./rules/judge { scores_for_stars }
 import ./rules/studies { study_count }
 import ./sound { SoundSwitch }
+import ./state/hints
 import ./tall_dialog { TallDialog }
 
 pub view Help() {
@@ -67,11 +67,11 @@ view Instructions(on.close) {
 }
 
 pub view Hint() {
-  if game.can_ask_for_hint {
+  if hints.can_ask {
     <p class="hint">
-      <button class="link" on.click={game.ask_for_hint()}>"Ask her for a hint"</button>
+      <button class="link" on.click={hints.ask()}>"Ask her for a hint"</button>
     </p>
-  } else if game.hint is some(hint) {
+  } else if hints.given is some(hint) {
     <p class="hint" role="status">
       "She saw it with the sun at {hint.sun_from_top()}°. It's marked on the orbit."
     </p>

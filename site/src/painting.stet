@@ -1,9 +1,9 @@
 // Her painting of a sunset, which starts as a pencil sketch and is colored with the player's light.
 import colors
-import ./game
 import ./rules/progress
 import ./rules/rounds { Round }
 import ./state/here
+import ./state/visible
 
 const bare_canvas = colors.rgb(255, 252, 244)
 
@@ -25,7 +25,7 @@ table Shape   | round: Round | outline: Str {
 }
 
 pub view Painting() {
-  live painted = Round.all.count(round => progress.paint(game.book, round) is not none)
+  live painted = Round.all.count(round => progress.paint(visible.book, round) is not none)
 
   <svg
     class="painting"
@@ -35,7 +35,7 @@ pub view Painting() {
   >
     <g filter="url(#brushwork)">
       for shape in Shape.all {
-        color = progress.paint(game.book, shape.round)
+        color = progress.paint(visible.book, shape.round)
         <path
           class={shape.name}
           class.bare={color is none}

@@ -1,14 +1,14 @@
 // Seven bars that show what's left of each band, as the pulse travels.
-import ./game
 import ./paint/beam { band_color }
 import ./rules/light { Band, Light, darkness, full, white }
 import ./state/here
+import ./state/on_card
 import ./state/playback
 
 // A pulse in the air, or else what arrived, or else the sunlight that's waiting to be sent.
 live shown = if playback.light is some(light) {
   light
-} else if game.inspected is some(attempt) {
+} else if on_card.attempt is some(attempt) {
   attempt.arrival else darkness
 } else {
   white

@@ -1,6 +1,5 @@
 // The canvases on which the world is drawn, and the gestures that aim in it.
 import browser
-import ./game
 import ./paint/beam
 import ./paint/camera { Camera }
 import ./paint/guides
@@ -8,12 +7,18 @@ import ./paint/labels { label_on_orbit }
 import ./paint/pen { caption, fresh_pen }
 import ./paint/scenery { draw_scenery }
 import ./rules/aim { Aim }
+import ./rules/flight { fly }
 import ./state/here
+import ./state/hints
+import ./state/on_card
 import ./state/playback
 import ./state/saved
+import ./state/visible
 
 // A press this many pixels from the sun's center still picks it up.
 const sun_grip = 40.0
+
+const old_trails_shown = 4
 
 type Handle = sun | aim
 
@@ -26,6 +31,13 @@ var is_over_sun = false
 
 // How often a canvas has come back empty from a reset of the browser's graphics.
 var wipes = 0
+
+live old_trails = visible.attempts[max(visible.attempts.size - old_trails_shown, 0)..].map(
+  attempt => fly(here.subject.world(), attempt.aim)
+)
+
+// Where a pulse would go if it were sent now. The player is shown only the start of it.
+live prospect = fly(here.subject.world(), here.aim)
 
 fn watch_canvases(element: HTMLElement) {
   // This event doesn't bubble.
@@ -100,14 +112,14 @@ view Scenery() {
       @wipes,
       here.subject,
       here.aim.sun,
-      game.old_trails,
-      game.hint,
+      @old_trails,
+      hints.given,
       saved.is_empty
 
     pen = fresh_pen(@canvas else return, @camera) else return
     draw_scenery(pen, @camera, here.subject, F64(here.aim.sun))
-    for flight in game.old_trails { guides.draw_old_trail(pen, flight) }
-    if game.hint is some(hint) { guides.draw_hint(pen, @camera, hint.origin()) }
+    for flight in @old_trails { guides.draw_old_trail(pen, flight) }
+    if hints.given is some(hint) { guides.draw_hint(pen, @camera, hint.origin()) }
     if saved.is_empty {
       caption(pen, @camera, label_on_orbit("drag me", here.aim.origin()))
     }
@@ -121,14 +133,14 @@ view Light() {
   var canvas: HTMLCanvasElement? = none
 
   task repaint {
-    restart on @canvas, @camera, @wipes, here.subject, here.aim, playback.step, game.inspected
+    restart on @canvas, @camera, @wipes, here.subject, here.aim, playback.step, on_card.attempt
 
     pen = fresh_pen(@canvas else return, @camera) else return
-    if game.trail is some(flight) { beam.draw_flight(pen, flight, playback.step) }
+    if on_card.flight is some(flight) { beam.draw_flight(pen, flight, playback.step) }
 
     // The dots would only hide the color of a trail that shows the same aim.
-    is_new_aim = game.inspected?.aim != here.aim
-    if is_new_aim and not playback.is_flying { guides.draw_guide(pen, game.prospect) }
+    is_new_aim = on_card.attempt?.aim != here.aim
+    if is_new_aim and not playback.is_flying { guides.draw_guide(pen, @prospect) }
   }
 
   <canvas class="beam" on.mount={@canvas = element}></canvas>

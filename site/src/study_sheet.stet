@@ -1,11 +1,11 @@
 // The sheet of all the studies, from which any can be chosen.
 import icons { Icon }
 import ./card { Stars }
-import ./game
 import ./rules/progress
 import ./rules/studies { Study, all_studies, study_count }
 import ./rules/subject { Subject }
 import ./state/here
+import ./state/visible
 import ./tall_dialog { TallDialog }
 
 // The style sheet has this number too.
@@ -39,8 +39,8 @@ view Sheet() {
       </button>
     </header>
     <p class="tally">
-      "{progress.study_stars(game.book)} of {study_count * 3} stars, "
-      "from {progress.study_pulses(game.book).with_noun("pulse", "pulses")} of sunlight."
+      "{progress.study_stars(visible.book)} of {study_count * 3} stars, "
+      "from {progress.study_pulses(visible.book).with_noun("pulse", "pulses")} of sunlight."
     </p>
     <ol>
       for study in all_studies { <li><Choice study={study}/></li> }
@@ -50,7 +50,7 @@ view Sheet() {
 
 view Choice(study: Study) {
   live subject = Subject.study(study)
-  live stars = progress.stars(game.book, @subject)
+  live stars = progress.stars(visible.book, @subject)
 
   <button
     id="choice-{study}"
