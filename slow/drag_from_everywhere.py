@@ -4,7 +4,6 @@
 Run it from the project's top, after `stet build`, with SITE=site/tmp/site and PYTHONPATH=test.
 """
 import math
-import tempfile
 
 from support.chromium import Game, serve_site
 
@@ -18,21 +17,18 @@ def on_orbit(sky, bearing):
     }
 
 
-with tempfile.TemporaryDirectory(ignore_cleanup_errors=True) as profile:
-    with Game(serve_site() + "#study-28", profile) as game:
-        game.call("Emulation.setTouchEmulationEnabled", enabled=True)
-        for width, height in [(360, 640), (375, 667), (320, 568), (568, 320)]:
-            game.call("Emulation.setDeviceMetricsOverride",
-                      width=width, height=height, deviceScaleFactor=1, mobile=True)
-            game.wait_for(f"innerWidth == {width} && innerHeight == {height}")
-            sky = game.ask("document.querySelector('.stage').getBoundingClientRect().toJSON()")
-            for bearing in range(-180, 180):
-                game.aim(bearing, 0)
+with Game(serve_site() + "#study-28") as game:
+    game.use_touch()
+    for width, height in [(360, 640), (375, 667), (320, 568), (568, 320)]:
+        game.resize(width, height)
+        sky = game.ask("document.querySelector('.stage').getBoundingClientRect().toJSON()")
+        for bearing in range(-180, 180):
+            game.aim(bearing, 0)
 
-                # It goes by way of the far side, since a browser ignores a very short move.
-                for kind, at in [("Start", bearing), ("Move", bearing + 180), ("Move", 0)]:
-                    game.call("Input.dispatchTouchEvent", type=f"touch{kind}", touchPoints=[on_orbit(sky, at)])
-                game.call("Input.dispatchTouchEvent", type="touchEnd", touchPoints=[])
-                assert game.texts(".reading") == ["0°", "0.0°"], (width, height, bearing)
+            # It goes by way of the far side, since a browser ignores a very short move.
+            for kind, at in [("Start", bearing), ("Move", bearing + 180), ("Move", 0)]:
+                game.call("Input.dispatchTouchEvent", type=f"touch{kind}", touchPoints=[on_orbit(sky, at)])
+            game.call("Input.dispatchTouchEvent", type="touchEnd", touchPoints=[])
+            assert game.texts(".reading") == ["0°", "0.0°"], (width, height, bearing)
 
-        assert game.ask("document.querySelector('[aria-label=Sound]').ariaPressed") == "false"
+    assert game.ask("document.querySelector('[aria-label=Sound]').ariaPressed") == "false"

@@ -1,7 +1,6 @@
 #!/usr/bin/env -S python3 -B
 """All round its orbit, on any screen, nothing is drawn over the sun or takes a press from it."""
 import itertools
-import tempfile
 
 from support.chromium import Game, serve_site
 
@@ -46,24 +45,21 @@ FAULTS = """{
 def expect_clear(game, state):
     game.ask(FEEL_EVERYTHING)
     for width, height in SCREENS:
-        game.call("Emulation.setDeviceMetricsOverride",
-                  width=width, height=height, deviceScaleFactor=1, mobile=True)
-        game.wait_for(f"innerWidth == {width} && innerHeight == {height}")
+        game.resize(width, height)
         faults = game.ask(FAULTS)
         assert faults == {}, f"at {width} by {height}, {state}: {faults}"
 
 
-with tempfile.TemporaryDirectory(ignore_cleanup_errors=True) as profile:
-    with Game(serve_site(), profile) as game:
-        # Buttons are largest on a touch screen.
-        game.call("Emulation.setTouchEmulationEnabled", enabled=True)
-        game.send()
-        expect_clear(game, "with no notice")
+with Game(serve_site()) as game:
+    # Buttons are largest on a touch screen.
+    game.use_touch()
+    game.send()
+    expect_clear(game, "with no notice")
 
-        # Each notice takes its room from the sky.
-        game.ask("localStorage.setItem(Object.keys(localStorage).find(it => it.endsWith('sketchbook')), '')")
-        game.reload()
-        expect_clear(game, "with one notice")
-        game.ask("location.hash = 'study-x'")
-        game.wait_for("document.querySelectorAll('.notice').length == 2")
-        expect_clear(game, "with two notices")
+    # Each notice takes its room from the sky.
+    game.replace_save("")
+    game.reload()
+    expect_clear(game, "with one notice")
+    game.set_fragment("study-x")
+    game.wait_for("document.querySelectorAll('.notice').length == 2")
+    expect_clear(game, "with two notices")

@@ -1,17 +1,13 @@
 #!/usr/bin/env -S python3 -B
 """Every swatch that the player has seen is still there after the browser is killed."""
-import tempfile
-import time
+from support.chromium import killed_after, serve_site
 
-from support.chromium import Game, serve_site
 
-address = serve_site()
-with tempfile.TemporaryDirectory(ignore_cleanup_errors=True) as profile:
-    # A browser writes its first save to the disk within five seconds, and puts off the later ones.
-    with Game(address, profile) as game:
-        for _ in range(5):
-            game.send()
-        time.sleep(2)
+# A browser writes its first save to the disk within five seconds, and puts off the later ones.
+def send_five(game):
+    for _ in range(5):
+        game.send()
 
-    with Game(address, profile) as game:
-        game.wait_for_swatches(5)
+
+with killed_after(serve_site(), send_five) as reopen, reopen() as game:
+    game.wait_for_swatches(5)

@@ -3,7 +3,6 @@
 
 This compares pictures of the window. Reading a canvas's own pixels would move it off the GPU.
 """
-import tempfile
 import time
 
 from support.chromium import Game, serve_site
@@ -73,6 +72,5 @@ for ending, check in [
     ("", a_first_visit_twice),
     ("#study-85", old_trails_a_hint_and_a_new_aim),
 ]:
-    with tempfile.TemporaryDirectory(ignore_cleanup_errors=True) as profile:
-        with Game(address + ending, profile) as game:
-            check(game)
+    with Game(address + ending) as game:
+        check(game)

@@ -27,15 +27,10 @@ def send_three(game):
 
 
 def expect_kept(game, swatches):
-    game.wait_for("!document.querySelector('.send').innerText.includes('Hurry')")
+    game.let_it_land()
     assert game.swatches() == swatches, game.swatches()
     game.reload()
     assert game.swatches() == swatches, game.swatches()
-
-
-def press_space(game):
-    for kind in ["keyDown", "keyUp"]:
-        game.call("Input.dispatchKeyEvent", type=kind, key=" ", code="Space", text=" ")
 
 
 with killed_after(serve_site(), send_three) as reopen:
@@ -50,7 +45,7 @@ with killed_after(serve_site(), send_three) as reopen:
         expect_kept(game, SAVED + [SCORES[sent_at]])
 
     # However long the save takes to come back, a pulse that has flown counts.
-    for press in [lambda game: game.ask("document.querySelector('.send').click()"), press_space]:
+    for press in [lambda game: game.click_send(), lambda game: game.press("space")]:
         with reopen(first=SLOW_DISK) as game:
             assert game.swatches() != SAVED, "the kill took nothing"
             game.aim(-35, 300)

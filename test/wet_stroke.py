@@ -1,7 +1,5 @@
 #!/usr/bin/env -S python3 -B
 """On a real screen's frames the stroke is the pulse's color, and it's neither redone nor read out."""
-import tempfile
-
 from support.chromium import Game, serve_site
 
 # It looks just before each frame is painted, which is when a ResizeObserver is called.
@@ -38,17 +36,16 @@ WATCH = """
 """
 
 for presses in [1, 2]:
-    with tempfile.TemporaryDirectory(ignore_cleanup_errors=True) as profile:
-        with Game(serve_site(), profile) as game:
-            game.ask(WATCH)
-            for _ in range(presses):
-                game.ask("document.querySelector('.send').click()")
-            game.wait_for("seen.filter(frame => !frame.flying).length > 5")
+    with Game(serve_site()) as game:
+        game.ask(WATCH)
+        for _ in range(presses):
+            game.click_send()
+        game.wait_for("seen.filter(frame => !frame.flying).length > 5")
 
-            seen, heard = game.ask("seen"), game.ask("heard")
-            assert seen[0]["flying"] and seen[-1]["color"] == "#fae2ad", seen
-            assert all(frame["whole"] for frame in seen), "the stroke was blanked or brushed on"
-            apart = [frame for frame in seen if frame["color"] != frame["head"]]
-            assert not apart, f"the stroke and the pulse differ: {apart}"
-            assert heard == ["72%★★★Too pale. It wants a longer path through the air."], heard
-            print(f"{sum(frame['flying'] for frame in seen)} frames in flight")
+        seen, heard = game.ask("seen"), game.ask("heard")
+        assert seen[0]["flying"] and seen[-1]["color"] == "#fae2ad", seen
+        assert all(frame["whole"] for frame in seen), "the stroke was blanked or brushed on"
+        apart = [frame for frame in seen if frame["color"] != frame["head"]]
+        assert not apart, f"the stroke and the pulse differ: {apart}"
+        assert heard == ["72%★★★Too pale. It wants a longer path through the air."], heard
+        print(f"{sum(frame['flying'] for frame in seen)} frames in flight")

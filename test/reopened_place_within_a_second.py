@@ -1,5 +1,5 @@
 #!/usr/bin/env -S python3 -B
-"""Within a second, a killed browser's page is at the last attempt."""
+"""With the disk at its own pace, a killed browser's page is at the last attempt within a second."""
 import time
 
 from support.chromium import killed_after, serve_site
@@ -25,12 +25,10 @@ with killed_after(address, go_on_to_rose) as reopen, reopen() as game:
     at_rose = (("Rose", "30°", "-30.0°", ""), ["100", "90"], ["90%"])
     expect_shown(game, *at_rose)
 
-    first_tab = game.session
-    game.open_tab(address)
-    game.click("Round 1: Honey")
-    assert game.swatches() == ["72"]
-    game.send()
-    game.session = first_tab
+    with game.in_new_tab(address):
+        game.click("Round 1: Honey")
+        assert game.swatches() == ["72"]
+        game.send()
     expect_shown(game, *at_rose)
 
 

@@ -1,6 +1,6 @@
 #!/usr/bin/env -S python3 -B
-"""By any address, a killed browser's page ends up as a plain reload would have it. It stays put
-once the player has aimed or chosen a color, or if another tab sends."""
+"""With the disk held back, a killed browser's page ends up as a plain reload would have it, by any
+address. It stays put if the player aims or chooses a color meanwhile, or if another tab sends."""
 from support.chromium import IS_READY, SLOW_DISK, killed_after, serve_site
 
 address = serve_site()
@@ -11,7 +11,7 @@ def play(game):
     game.attempt(-50, 600)
     game.let_the_disk_catch_up()
     game.attempt(-172, -395)
-    game.ask("location.hash = 'study-5'")
+    game.set_fragment("study-5")
     game.wait_for_swatches(0)
     game.attempt(-90, 0)
     game.click("Round 5: Rose")
@@ -20,10 +20,6 @@ def play(game):
 
 OLDER = ("Study 17", "-50°", "60.0°", "#study-17")
 LATEST = ("Rose", "30°", "-30.0°", "")
-
-
-def press_right(game):
-    game.call("Input.dispatchKeyEvent", type="keyDown", key="ArrowRight", code="ArrowRight")
 
 
 def press_the_sky(game):
@@ -37,7 +33,7 @@ def choose_the_same_study(game):
 
 
 def change_the_address(game):
-    game.ask("location.hash = 'study-5'")
+    game.set_fragment("study-5")
     game.wait_for_swatches(0)
 
 
@@ -47,15 +43,13 @@ def aim_away_and_back(game):
 
 
 def send_in_another_tab(game):
-    first_tab = game.session
-    game.open_tab(address)
-    game.attempt(-90, 0)
-    game.session = first_tab
+    with game.in_new_tab(address):
+        game.attempt(-90, 0)
 
 
 REASONS_TO_STAY = [
-    press_right, press_the_sky, choose_the_same_study, change_the_address, aim_away_and_back,
-    send_in_another_tab,
+    press_the_sky, choose_the_same_study, change_the_address, aim_away_and_back, send_in_another_tab,
+    lambda game: game.press("right"),
     lambda game: game.aim(10, 100),
     lambda game: game.click("Attempt 1: a miss"),
     lambda game: game.click("Round 5: Rose"),
@@ -80,9 +74,7 @@ with killed_after(address + "#study-17", play) as reopen:
     # A press that sends nothing is no reason to stay, and nor is a second tab's putting the save back.
     with reopen(address, SLOW_DISK) as game:
         game.click("Send a pulse")
-        first_tab = game.session
-        game.open_tab(address)
-        assert game.place() == LATEST, game.place()
-        game.session = first_tab
+        with game.in_new_tab(address):
+            assert game.place() == LATEST, game.place()
         game.wake_the_disk()
         assert game.place() == LATEST, game.place()
