@@ -1,6 +1,6 @@
 import test_tabs { css, role }
 import ./helpers { attempt, open_game, paint, painted, said, start_over, swatches }
-import ./rules/rounds { Round, solution }
+import ./rules/rounds { Round }
 
 with test_tabs
 
@@ -29,7 +29,7 @@ test "the whole game can be played through to the finished painting" {
   tab = open_game()
   attempt(tab, -90, 0)
   for round in Round.all {
-    attempt(tab, solution(round).sun_from_top(), solution(round).tilt)
+    attempt(tab, round.setting().solution.sun_from_top(), round.setting().solution.tilt)
     tab.click(if round == :mulberry { "Unveil it" } else { "Next color" })
   }
 

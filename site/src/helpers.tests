@@ -2,7 +2,7 @@
 import json
 import test_tabs { BrowserTab, TabStorageArea, TestColor, becomes_true, css, open_tab, role, wait }
 import ./rules/sketchbook { Sketchbook }
-import ./rules/studies { Study, setting }
+import ./rules/studies { Study, setting_of }
 import ./rules/vector { Vector }
 
 // Playing.
@@ -51,7 +51,7 @@ pub fn attempt(tab: BrowserTab, sun: Int, tilt: Int) {
 pub fn wide_shot(tab: BrowserTab) { attempt(tab, -50, 600) }
 
 pub fn match_study(tab: BrowserTab, study: Study) {
-  attempt(tab, setting(study).solution.sun_from_top(), setting(study).solution.tilt)
+  attempt(tab, setting_of(study).solution.sun_from_top(), setting_of(study).solution.tilt)
 }
 
 pub fn choose_study(tab: BrowserTab, study: Study) {

@@ -4,7 +4,7 @@ import ./helpers {
   attempt, bare_painting, choose_study, match_study, old_area, open_game, paint, percent_shown,
   readings, rgb, said, save_area, scenery_at, swatches, tallies, title, wide_shot,
 }
-import ./rules/studies { all_studies, setting }
+import ./rules/studies { all_studies, setting_of }
 import ./rules/vector { polar }
 import ./words
 
@@ -17,7 +17,7 @@ fn expect_study_17(tab: BrowserTab) {
   expect paint(tab, "target") == "#df4e01ff"
 
   // This is the canvas on her easel.
-  world = setting(17).world
+  world = setting_of(17).world
   (up, right) = (polar(world.painter_bearing, 1.0), polar(world.painter_bearing + 90.0, 1.0))
   expect scenery_at(tab, world.painter() + up * 4.0 + right * 12.0) == rgb(0xdf, 0x4e, 0x01)
 }

@@ -5,7 +5,7 @@ import ./helpers {
   percent_shown, saved_attempts, send, start_over, store_book, swatches,
 }
 import ./rules/aim { Aim }
-import ./rules/rounds { solution }
+import ./rules/rounds { Round }
 import ./rules/sketchbook { Sketchbook }
 
 with test_tabs
@@ -89,7 +89,7 @@ test "starting over keeps the studies, even one that this tab hasn't heard of" {
   tab = open_game()
   attempt(tab, -40, 290)
   var book = Sketchbook()
-  book.record(:round(:honey), solution(:honey))
+  book.record(:round(:honey), Round.honey.setting().solution)
   book.record(:study(5), Aim { sun: 310, tilt: 600 })
   store_book(tab, book, is_heard: false)
 

@@ -4,13 +4,13 @@ import ./rules/flight { Ending, Flight }
 import ./rules/judge { stars_for }
 import ./rules/rounds { Round }
 import ./rules/sketchbook { Attempt }
-import ./rules/studies { Feature, setting }
+import ./rules/studies { Feature, features_met }
 import ./rules/subject { Subject }
 
 pub fn request(subject: Subject) -> Text {
   match subject {
     :round(round) => round_request(round)
-    :study(study) => study_request(setting(study).met)
+    :study(study) => study_request(features_met(study))
   }
 }
 

@@ -5,7 +5,7 @@ import ./helpers { attempt, choose_study, open_game, paint, percent_shown, said,
 import ./rules/aim { Aim, SunBearing, Tilt }
 import ./rules/flight { fly }
 import ./rules/light { Haze, Light, Strength, full, white }
-import ./rules/studies { Feature, all_studies, setting }
+import ./rules/studies { Feature, all_studies, features_met }
 
 with test_tabs
 
@@ -133,7 +133,7 @@ test "her request in a study names just what her light meets" {
   ]
 
   for (feature, name) in names {
-    expect request(:study(study)).contains(name) == setting(study).met.has(feature)
+    expect request(:study(study)).contains(name) == features_met(study).has(feature)
   }
 }
 

@@ -1,6 +1,6 @@
 import ../rules/rounds { Round }
 import ../rules/aim { Aim }
-import ../rules/studies { all_studies, setting }
+import ../rules/studies { all_studies, setting_of }
 import ../rules/vector { Vector }
 import ./camera { Camera }
 
@@ -24,15 +24,15 @@ fn expect_apart(labels: [Label]) {
 }
 
 test "each thing in a sky has a label" {
-  expect labels_in(Round.mulberry.world).map(label => label.words)
+  expect labels_in(Round.mulberry.setting().world).map(label => label.words)
     == ["dense air", "ozone", "dust", "dust", "lake"]
-  expect labels_in(Round.honey.world) == []
+  expect labels_in(Round.honey.setting().world) == []
 }
 
-test "a round's labels don't overlap" { expect_apart(labels_in(each(Round.all).world)) }
+test "a round's labels don't overlap" { expect_apart(labels_in(each(Round.all).setting().world)) }
 
 test "a study's labels keep clear of each other, of the painter, and of those on the orbit" {
-  study = setting(each(all_studies))
+  study = setting_of(each(all_studies))
   painter = Label { words: "her", at: study.world.painter(), style: "" }
   for (words, aim) in [("drag me", Aim { sun: 310, tilt: 0 }), ("her sun", study.solution)] {
     expect_apart(labels_in(study.world) + [painter, label_on_orbit(words, aim.origin())])

@@ -2,7 +2,7 @@ import ./aim { Aim, max_tilt }
 import ./flight { fly }
 import ./judge { judge, stars_for }
 import ./light { Haze, Light, white }
-import ./rounds { Round, recipe }
+import ./rounds { Round }
 import ./studies { all_studies }
 import ./subject { Subject }
 import ./world { World }
@@ -21,7 +21,7 @@ expect advice_for(:rose, Haze { air: 0.9 }) == :more(:ozone)
 expect advice_for(:rose, Haze { air: 0.9, ozone: 2.0 }) == :less(:ozone)
 expect advice_for(:mulberry, Haze { air: 1.5, dust: 0.7, ozone: 2.7, water: 1.1 }) == :less(:water)
 
-expect advise(recipe(:moss), :round(:moss)) is none
+expect advise(Round.moss.setting().recipe, :round(:moss)) is none
 
 // The extra air makes up for the missing dust, so neither is worth mending alone.
 expect advice_for(:ochre, Haze { air: 3.9, dust: 0.58, ozone: 0.001 }) == :more(:dust)

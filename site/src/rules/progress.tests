@@ -1,12 +1,12 @@
 import ./aim { Aim }
-import ./rounds { Round, solution }
+import ./rounds { Round }
 import ./sketchbook { Sketchbook }
 import ./studies { all_studies }
 import ./subject { Subject }
 
 fn solved(rounds: [Round]) -> Sketchbook {
   var book = Sketchbook()
-  for round in rounds { book.record(:round(round), solution(round)) }
+  for round in rounds { book.record(:round(round), round.setting().solution) }
   book
 }
 

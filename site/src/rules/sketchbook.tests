@@ -1,7 +1,7 @@
 import colors
 import json
 import ./aim { Aim }
-import ./rounds { Round, solution }
+import ./rounds { Round }
 
 const into_space = Aim { sun: 0, tilt: 600 }
 const from_overhead = Aim { sun: 15, tilt: 0 }
@@ -12,8 +12,8 @@ test "a new sketchbook has no swatches" {
 
 test "swatches stay in order under their own round, and a miss is black" {
   var book = Sketchbook()
-  book.record(:round(:honey), solution(:honey))
-  book.record(:round(:rose), solution(:rose))
+  book.record(:round(:honey), Round.honey.setting().solution)
+  book.record(:round(:rose), Round.rose.setting().solution)
   book.record(:round(:honey), into_space)
   book.record(:round(:honey), into_space)
   expect book.swatches(:round(:honey)).map(swatch => swatch.score) == [100, 0, 0]
@@ -24,7 +24,10 @@ test "swatches stay in order under their own round, and a miss is black" {
 
 test "a worse attempt never replaces the best one" {
   var book = Sketchbook()
-  for aim in [from_overhead, solution(:honey), into_space] { book.record(:round(:honey), aim) }
+  for aim in [from_overhead, Round.honey.setting().solution, into_space] {
+    book.record(:round(:honey), aim)
+  }
+
   expect book.best(:round(:honey)) == book.swatches(:round(:honey))[1]
 }
 

@@ -1,9 +1,8 @@
 // The hundred single colors that she goes on to, each with a sky of its own.
 import ./aim { Aim, SunBearing, Tilt }
 import ./flight { fly }
-import ./light { Haze }
+import ./setting { Setting }
 import ./skies
-import ./world { World }
 
 pub const study_count = 100
 
@@ -14,16 +13,17 @@ pub const all_studies: List<Study> = List.filled_by(study_count, i => Study(i + 
 // The things that her request can name.
 pub type Feature = dust | lake | ozone | dense_air
 
-// She mixes her color from what `solution` brings her. Its light comes through the haze in
-// `recipe`, and meets the features in `met`, in that order.
-pub data Setting { world: World, solution: Aim, recipe: Haze, met: List<Feature> }
+// `met` has the features that the light of her own aim meets, in the order that it meets them.
+data WorkedOut { setting: Setting, met: List<Feature> }
 
-pub fn setting(study: Study) -> read Setting { settings[study - 1] }
+pub fn setting_of(study: Study) -> read Setting { worked_out[study - 1].setting }
+pub fn features_met(study: Study) -> [Feature] { worked_out[study - 1].met }
 
 // These are worked out as the page is built, so every browser has the same ones.
-const settings: List<Setting> = picks.map(((seed, sun, tilt)) => work_out(seed, Aim { sun, tilt }))
+const worked_out: List<WorkedOut> =
+  picks.map(((seed, sun, tilt)) => work_out(seed, Aim { sun, tilt }))
 
-fn work_out(seed: Int, solution: Aim) -> Setting {
+fn work_out(seed: Int, solution: Aim) -> WorkedOut {
   world = skies.from_seed(seed)
   flight = fly(world, solution)
   var met = List<Feature>()
@@ -40,7 +40,7 @@ fn work_out(seed: Int, solution: Aim) -> Setting {
     }
   }
 
-  Setting { world, solution, recipe: flight.end().crossed, met }
+  WorkedOut { setting: Setting { world, recipe: flight.end().crossed, solution }, met }
 }
 
 // Each study's seed, and the sun and tilt of its solution. A search picked them to pass the tests,

@@ -9,16 +9,16 @@ import ./light { white }
 import ./vector { turn_between }
 import ./world { Arc, World, painter_reach }
 
-fn color_of(study: Study) -> Color { white.through(setting(study).recipe).color() }
+fn color_of(study: Study) -> Color { white.through(setting_of(study).recipe).color() }
 
 fn score(study: Study, aim: Aim) -> Int {
-  judge(fly(setting(study).world, aim).arrival(), color_of(study)).score
+  judge(fly(setting_of(study).world, aim).arrival(), color_of(study)).score
 }
 
 test "her color is just what her aim brings, and any tilt within a degree earns a star" {
   study = each(all_studies)
-  aim = setting(study).solution
-  expect fly(setting(study).world, aim).arrival()?.color() == color_of(study)
+  aim = setting_of(study).solution
+  expect fly(setting_of(study).world, aim).arrival()?.color() == color_of(study)
   expect score(study, aim) == 100
   for tenths in -10..=10 { expect score(study, aim.nudged(tilt: i16(tenths))) >= 85 }
 }
@@ -27,7 +27,7 @@ test "the opening aim earns no star, a miss scores nothing, and a wide shot meet
   study = each(all_studies)
   expect score(study, Aim { sun: 310, tilt: 0 }) < 85
   expect judge(none, color_of(study)).score == 0
-  wide = fly(setting(study).world, Aim { sun: 310, tilt: 600 })
+  wide = fly(setting_of(study).world, Aim { sun: 310, tilt: 600 })
   expect wide.ending == :space and wide.end().light == white
 }
 
@@ -35,8 +35,8 @@ test "no two studies are alike, and none is near the next" {
   study = each(all_studies)
   for other in all_studies[..study - 1] {
     expect likeness(color_of(study), color_of(other)) < 93
-    expect setting(study).world != setting(other).world
-    expect setting(study).solution != setting(other).solution
+    expect setting_of(study).world != setting_of(other).world
+    expect setting_of(study).solution != setting_of(other).solution
   }
 
   expect likeness(color_of(study), color_of(Study(study % 100 + 1))) < 85
@@ -56,15 +56,16 @@ fn is_touched_by(feature: Feature, world: World, aim: Aim) -> Bool {
 
 test "a study's light meets just the features that are listed, and each is in 20 studies" {
   feature = each(Feature.all)
-  for one in settings {
-    expect one.met.has(feature) == is_touched_by(feature, one.world, one.solution)
+  for study in all_studies {
+    one = setting_of(study)
+    expect features_met(study).has(feature) == is_touched_by(feature, one.world, one.solution)
   }
 
-  expect settings.count(one => one.met.has(feature)) >= 20
+  expect all_studies.count(study => features_met(study).has(feature)) >= 20
 }
 
 test "hills and lakes keep apart, and no cloud hides another or the painter" {
-  world = setting(each(all_studies)).world
+  world = setting_of(each(all_studies)).world
   ground: List<Arc> = world.hills.map(hill => hill.arc) + world.lakes
   for i, arc in ground {
     for other in ground[..i] {
@@ -101,6 +102,6 @@ fn measurements(world: World) -> Text {
 
 // If this fails, people's links and swatches have changed their meaning, so mend the code.
 test "each number still means the sky and the color that it was released with" {
-  lines = all_studies.map(study => "{measurements(setting(study).world)} {color_of(study)}")
+  lines = all_studies.map(study => "{measurements(setting_of(study).world)} {color_of(study)}")
   expect codec.hex(sha256.sha256(lines.join("\n"))).first_bytes(16) == "3c7091ba0a7e4115"
 }

@@ -3,7 +3,8 @@ import colors { Color }
 import ./aim { Aim }
 import ./light { Haze, Light, white }
 import ./rounds { Round }
-import ./studies { Study, setting }
+import ./setting { Setting }
+import ./studies { Study, setting_of }
 import ./world { World }
 
 pub type Subject = round(Round) | study(Study)
@@ -49,29 +50,18 @@ pub fn Subject.number(self) -> Int {
   }
 }
 
-pub fn Subject.world(self) -> World {
+fn Subject.setting(self) -> read Setting {
   match self {
-    :round(round) => round.world
-    :study(study) => setting(study).world
+    :round(round) => round.setting()
+    :study(study) => setting_of(study)
   }
 }
 
-pub fn Subject.recipe(self) -> Haze {
-  match self {
-    :round(round) => rounds.recipe(round)
-    :study(study) => setting(study).recipe
-  }
-}
-
+pub fn Subject.world(self) -> World { @setting().world }
+pub fn Subject.recipe(self) -> Haze { @setting().recipe }
+pub fn Subject.solution(self) -> Aim { @setting().solution }
 pub fn Subject.mixed(self) -> Light { white.through(@recipe()) }
 pub fn Subject.target(self) -> Color { @mixed().color() }
-
-pub fn Subject.solution(self) -> Aim {
-  match self {
-    :round(round) => rounds.solution(round)
-    :study(study) => setting(study).solution
-  }
-}
 
 // Where the sun stands when it's first opened.
 pub table Subject.opening_aim(self) -> Aim {
