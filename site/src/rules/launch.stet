@@ -32,30 +32,29 @@ pub fn Launch.new(edit book: Sketchbook, subject: Subject, aim: Aim) -> Launch {
     }
   }
 
-  spec was = book
+  spec kept = book.only_studies().attempts
   tries_before = book.attempts.count(attempt => attempt.subject == subject)
   sent = Launch { flight: book.record(subject, aim), subject, tries_before }
-  spec added = Attempt { subject, aim, arrival: sent.flight.arrival() }
-  prove every later: Sketchbook {
-    if subject is :study(_) and later.attempts.starts_with(book.only_studies().attempts) {
-      sent.hidden_from(later).attempts == was.only_studies().attempts
-    }
-  } by {
-    if subject is :study(_) and later.attempts.starts_with(book.only_studies().attempts) {
-      prove book.only_studies().attempts == was.only_studies().attempts + [added]
-      prove was.only_studies().attempts.count(attempt => attempt.subject == subject) == tries_before
-      hides_from_its_attempt(sent, was.only_studies().attempts, added, later)
-    }
+
+  // The prover can't find the last claim's proof alone. A new painting changes this attempt's place
+  // in the book, but not the number of its study's attempts that come before it.
+  if subject is :study(_) {
+    spec added = Attempt { subject, aim, arrival: sent.flight.arrival() }
+    prove book.only_studies().attempts == kept + [added]
+    prove kept.count(attempt => attempt.subject == subject) == tries_before
+    proof hides_from_its_attempt(sent, kept, added)
   }
 
   sent
 }
 
 // All that matters is how many of the subject's attempts come before the pulse's own.
-proof fn hides_from_its_attempt(sent: Launch, earlier: [Attempt], added: Attempt, now: Sketchbook) {
-  require added.subject == sent.subject and now.attempts.starts_with(earlier + [added])
+proof fn hides_from_its_attempt(sent: Launch, earlier: [Attempt], added: Attempt) {
+  require added.subject == sent.subject and earlier.size < Size.max_items()
   require earlier.count(attempt => attempt.subject == sent.subject) == sent.tries_before
-  claim sent.hidden_from(now).attempts == earlier
+  claim every later: Sketchbook {
+    if later.attempts.starts_with(earlier + [added]) { sent.hidden_from(later).attempts == earlier }
+  }
 }
 
 // The sketchbook without this pulse's attempt, or any that came after it. Its position in the

@@ -139,10 +139,3 @@ pub fn Sketchbook.as_of(self, count: Size) -> Sketchbook {
 
   Sketchbook { attempts: @attempts[..min(count, @attempts.size)] }
 }
-
-// A pulse in the air gives nothing away and takes nothing away. The page shows just the swatches
-// and stars that it had before, whatever another tab has added since.
-pub proof fn hides_only_later_attempts(earlier: Sketchbook, now: Sketchbook, added: [Attempt]) {
-  require now.attempts == earlier.attempts + added
-  claim now.as_of(earlier.attempts.size).attempts == earlier.attempts
-}
