@@ -1,25 +1,24 @@
 // Aim for That Orange: a game of sending a painter the color that she has mixed.
 import widgets/dialog
 import widgets/tooltips
-import ./card { Comparison, Request, Stars, Swatches, Verdict }
+import ./card { Comparison, Request, Swatches, Verdict }
 import ./controls { Controls, press_key }
 import ./gallery { Gallery }
 import ./game
-import ./help { Help, Hint }
+import ./help { Help }
+import ./hint { Hint }
 import ./notice { Notices }
+import ./round_picker { RoundPicker }
 import ./rules/launch { Launch }
-import ./rules/progress
 import ./rules/rounds { Round }
 import ./rules/save
 import ./rules/sketchbook { Sketchbook }
-import ./rules/subject { Subject }
 import ./space
 import ./spectrum { Spectrum }
 import ./stage { Stage }
 import ./state/here
 import ./state/playback
 import ./state/saved
-import ./state/visible
 import ./study_sheet { StudiesButton, StudySheet }
 
 // Starting over needs a yes from the player. Sending is the only other thing that saves, and it
@@ -81,23 +80,4 @@ view Page() {
       <tooltips.Tooltips/>
     </div>
   </main>
-}
-
-view RoundPicker() {
-  <nav class="rounds" aria-label="Rounds">
-    for round in Round.all {
-      subject = Subject.round(round)
-      stars = progress.stars(visible.book, subject)
-      <button
-        class="plain"
-        aria-label="Round {round.number()}: {round.title}"
-        data-tip="{round.title}, {stars.with_noun("star", "stars")}"
-        aria-current={if subject == here.subject { "step" } else { "false" }}
-        on.click={here.go(:choice(subject))}
-      >
-        <span class="dab" style.background-color="{subject.target()}"></span>
-        <Stars count={stars}/>
-      </button>
-    }
-  </nav>
 }

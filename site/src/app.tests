@@ -55,11 +55,3 @@ test "random use breaks nothing" {
   set_time_limit(120s)
   open_game().run_random_steps(80)
 }
-
-test "resting on a round's dab names it, and says what it has earned" {
-  tab = open_game()
-  attempt(tab, -40, 290)
-  tab.hover("Round 1: Honey")
-  wait(600ms)
-  expect tab.is_visible("Honey, 3 stars")
-}

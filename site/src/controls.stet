@@ -1,8 +1,8 @@
 // The sliders and keys that aim, for those who can't drag or want to be exact.
 import icons { Icon }
 import widgets/shortcuts { Command }
-import ./gallery { Onward }
 import ./game
+import ./onward { Onward }
 import ./rules/aim { Aim, Tilt, max_tilt }
 import ./space
 import ./state/here

@@ -1,40 +1,22 @@
-// The way on to the next color, and the painting at full size.
-import icons { Icon }
+// Her painting, on its easel and at full size.
 import widgets/dialog
 import ./game
 import ./painting { Brushwork, Painting }
 import ./rules/progress
 import ./rules/rounds { Round }
-import ./state/here
 import ./state/opening
 import ./state/visible
 import ./study_sheet { StudiesButton }
 import ./tall_dialog { TallDialog }
+import ./tally { Tally }
 
 var is_open = false
 
-live next_bare = progress.next_bare(visible.book, here.subject)
-
-// This appears once the round or the study has a star.
-pub view Onward() {
-  if progress.stars(visible.book, here.subject) == 0 { return }
-  <button class="onward" on.click={go_on()}>
-    if @next_bare is none and here.subject is :round(_) { "Unveil it" } else { "Next color" }
-    <Icon name={icons.arrow_right}/>
-  </button>
-}
-
-fn go_on() {
-  if @next_bare is some(next) { return here.go(:choice(next)) }
-  match here.subject {
-    :round(_) => @is_open = true
-    :study(_) => study_sheet.open()
-  }
-}
+pub fn open() { @is_open = true }
 
 pub view Gallery() {
   <Brushwork/>
-  <button class="plain easel" aria-label="Look at her painting" on.click={@is_open = true}>
+  <button class="plain easel" aria-label="Look at her painting" on.click={open()}>
     <Painting/>
   </button>
   if @is_open { <Exhibit/> }
@@ -48,10 +30,11 @@ view Exhibit() {
   <TallDialog class="exhibit" aria-label={@title} on.close={@is_open = false}>
     <Painting/>
     <h2>{@title}</h2>
-    <p class="tally">
-      "{progress.painting_stars(visible.book)} of {Round.all.size * 3} stars, "
-      "from {progress.painting_pulses(visible.book).with_noun("pulse", "pulses")} of sunlight."
-    </p>
+    <Tally
+      stars={progress.painting_stars(visible.book)}
+      colors={Round.all.size}
+      pulses={progress.painting_pulses(visible.book)}
+    />
     <footer>
       <button class="ghost" on.click={ask_to_start_over()}>"Start a new painting"</button>
       if @is_finished {

@@ -1,11 +1,10 @@
-// How to play, and a hint for someone who's stuck.
+// How to play, and the buttons in the sky's corner.
 import icons { Icon }
 import widgets/shortcuts
 import ./controls { commands }
 import ./rules/judge { scores_for_stars }
 import ./rules/studies { study_count }
 import ./sound { SoundSwitch }
-import ./state/hints
 import ./tall_dialog { TallDialog }
 
 pub view Help() {
@@ -64,16 +63,4 @@ view Instructions(on.close) {
     </details>
     <footer><button class="primary" on.click={on.close()}>"Got it"</button></footer>
   </TallDialog>
-}
-
-pub view Hint() {
-  if hints.can_ask {
-    <p class="hint">
-      <button class="link" on.click={hints.ask()}>"Ask her for a hint"</button>
-    </p>
-  } else if hints.given is some(hint) {
-    <p class="hint" role="status">
-      "She saw it with the sun at {hint.sun_from_top()}°. It's marked on the orbit."
-    </p>
-  }
 }

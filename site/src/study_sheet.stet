@@ -1,12 +1,14 @@
 // The sheet of all the studies, from which any can be chosen.
 import icons { Icon }
 import ./card { Stars }
+import ./dab { Dab }
 import ./rules/progress
 import ./rules/studies { Study, all_studies, study_count }
 import ./rules/subject { Subject }
 import ./state/here
 import ./state/visible
 import ./tall_dialog { TallDialog }
+import ./tally { Tally }
 
 // The style sheet has this number too.
 const columns = 10
@@ -38,10 +40,11 @@ view Sheet() {
         <Icon name={icons.x}/>
       </button>
     </header>
-    <p class="tally">
-      "{progress.study_stars(visible.book)} of {study_count * 3} stars, "
-      "from {progress.study_pulses(visible.book).with_noun("pulse", "pulses")} of sunlight."
-    </p>
+    <Tally
+      stars={progress.study_stars(visible.book)}
+      colors={study_count}
+      pulses={progress.study_pulses(visible.book)}
+    />
     <ol>
       for study in all_studies { <li><Choice study={study}/></li> }
     </ol>
@@ -64,7 +67,7 @@ view Choice(study: Study) {
     }
     on.keydown={move_focus(event, study)}
   >
-    <span class="dab" style.background-color="{@subject.target()}"></span>
+    <Dab subject={@subject}/>
     <span class="study-number">"{study}"</span>
     <Stars count={@stars}/>
   </button>
