@@ -2,7 +2,7 @@
 .comparison { display: grid; grid-template-columns: 1fr 1fr }
 figure { margin: 0 }
 figcaption { text-align: center; font-size: 0.85rem; color: var(--faint-ink) }
-svg, .blank { display: block; width: 100%; height: var(--stroke-height) }
+svg, .blank { display: block; width: 100%; height: 7rem }
 .bristles { fill: none; stroke: var(--paper); stroke-width: 0.7; opacity: 0.35 }
 .arrived { scale: -1 1 }
 .brushed { animation: brush 0.5s ease-out }
@@ -72,6 +72,7 @@ svg, .blank { display: block; width: 100%; height: var(--stroke-height) }
 }
 
 @media (width < 64rem), (height < 38rem) {
+  svg, .blank { height: 4rem }
   .request { font-size: 0.9rem; line-height: 1.2 }
   .verdict { --room: 3.4rem; margin-block: 0 }
   .judgment { gap: 0.5rem }
@@ -85,4 +86,6 @@ svg, .blank { display: block; width: 100%; height: var(--stroke-height) }
 
 @media (forced-colors: active) {
   .swatches [aria-pressed="true"] { background: Highlight; color: HighlightText }
+  .chip-of-paint { forced-color-adjust: none; outline: 1px solid CanvasText }
+  .stars > :not(.earned) { opacity: 0.25 }
 }

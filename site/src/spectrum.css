@@ -1,7 +1,7 @@
 .spectrum {
   grid-area: sky;
   place-self: end start;
-  z-index: 1;
+  z-index: var(--layer-captions);
   margin: 1.1rem 1.5rem;
   pointer-events: none;
 }
@@ -18,4 +18,8 @@ figcaption { margin-top: 0.4rem; font-size: 0.75rem; line-height: 1.3; color: #b
   .bands { gap: 2px; height: 2.4rem }
   .band { width: 0.4rem }
   figcaption { display: none }
+}
+
+@media (forced-colors: active) {
+  .bands { forced-color-adjust: none }
 }

@@ -1,3 +1,6 @@
+.studies { border: 1px solid var(--rule); background: none }
+
+.study-sheet { width: min(40rem, 100vw - 1rem); max-width: none; padding: 1rem min(1.5rem, 3vw) }
 header { display: flex; align-items: center; justify-content: space-between; margin: 0 }
 h2 { margin: 0 }
 
@@ -24,7 +27,7 @@ li button {
 }
 
 li [aria-current="step"] { background: rgb(43 34 48 / 0.08); box-shadow: inset 0 0 0 1.5px var(--ink); font-weight: 700 }
-li button .dab { width: min(1.6rem, 72%); height: auto; aspect-ratio: 1; box-shadow: inset 0 0 0 1px rgb(0 0 0 / 0.08) }
+li button :global(.dab) { width: min(1.6rem, 72%); height: auto; aspect-ratio: 1; box-shadow: inset 0 0 0 1px rgb(0 0 0 / 0.08) }
 
 @media (width < 30rem) {
   li button { font-size: min(0.75rem, 2.4vw) }

@@ -1,0 +1,1 @@
+.onward { border-color: #f59a2e; background: #f59a2e; color: var(--ink) }

@@ -1,0 +1,1 @@
+.tally { margin: 0; color: var(--faint-ink) }
