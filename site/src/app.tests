@@ -1,7 +1,32 @@
 import test_tabs { css, wait }
-import ./helpers { attempt, open_game, readings }
+import ./helpers {
+  attempt, let_it_land, open_game, paint, painted, percent_shown, readings, said, title,
+}
 
 with test_tabs
+
+test "a first round goes as README.md says" {
+  tab = open_game()
+  expect title(tab) == "Honey Color 1 of 8" and readings(tab) == ["-25°", "30.0°"]
+  tab.click("Send a pulse")
+  let_it_land(tab)
+  expect percent_shown(tab) == "72%"
+  expect said(tab) == "Too pale. It wants a longer path through the air."
+
+  for key in ["shift+left", "space"] { tab.press(key) }
+  let_it_land(tab)
+  expect readings(tab) == ["-35°", "30.0°"] and percent_shown(tab) == "86%"
+  expect tab.count(css(".score .earned")) == 1 and painted(tab, "sun") == paint(tab, "arrived")
+
+  for _ in 0..5 { tab.press("left") }
+  for key in ["shift+down", "space"] { tab.press(key) }
+  let_it_land(tab)
+  expect readings(tab) == ["-40°", "29.0°"] and percent_shown(tab) == "100%"
+  expect said(tab) == "That's it exactly!"
+
+  tab.click("Next color")
+  expect title(tab) == "That orange Color 2 of 8"
+}
 
 test "on a phone, the sky, both swatches and the button fit on one screen" {
   tab = open_game()
